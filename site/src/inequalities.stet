@@ -1,11 +1,11 @@
 // Facts of algebra that the proofs about circles rest on. None of this runs.
 
-pub proof fn scale(small: Int, large: Int, factor: Int) {
+proof fn scale(small: Int, large: Int, factor: Int) {
   require small <= large and factor >= 0
   claim small * factor <= large * factor
 }
 
-pub proof fn squares_keep_order(a: Int, b: Int) {
+proof fn squares_keep_order(a: Int, b: Int) {
   claim if 0 <= a < b { a * a < b * b }
 }
 
@@ -14,6 +14,16 @@ pub proof fn stretch(a: Int, b: Int, weight: Int, factor: Int) {
   claim (a * factor) * (a * factor) >= (b * factor) * (b * factor) * weight
 
   scale(b * b * weight, a * a, factor * factor)
+}
+
+pub proof fn loosen(a: Int, larger_a: Int, b: Int, smaller_b: Int, weight: Int) {
+  require a * a >= b * b * weight and weight >= 0
+  require -larger_a <= a <= larger_a and 0 <= smaller_b <= b
+  claim larger_a * larger_a >= smaller_b * smaller_b * weight
+
+  squares_keep_order(a.abs(), larger_a)
+  squares_keep_order(smaller_b, b)
+  scale(smaller_b * smaller_b, b * b, weight)
 }
 
 proof fn cauchy_schwarz(ax: Int, ay: Int, bx: Int, by: Int) {
