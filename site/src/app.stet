@@ -1,4 +1,4 @@
-import ./survey
+import ./job
 
 view Page() {
   <main class="flow"><h1>"String the Bead Sieve"</h1></main>

@@ -1,5 +1,7 @@
-// Wires that several files' tests use.
+// Wires and an order that several files' tests use.
 import ./geometry { Point, Wire }
+import ./hoop { Hoop }
+import ./order { Lot, Order }
 
 pub type Degrees = Int where 0 <= it < 360
 
@@ -22,4 +24,21 @@ pub fn wires_through(stops: [Int]) -> List<Wire> {
   }
 
   wires
+}
+
+// An order for three sizes, on two hoops whose six notches are 50, 87 or 100 mm apart.
+pub fn sample_order(spool_mm: Size = 2000) -> Order {
+  Order {
+    id: "sample",
+    title: "Sample",
+    note: "",
+    lots: [
+      Lot { glass: :amber, width: 400, count: 2 },
+      Lot { glass: :jade, width: 260, count: 3 },
+      Lot { glass: :rose, width: 100, count: 7 },
+    ],
+    hoops: [Hoop.evenly_notched(6), Hoop.evenly_notched(6)],
+    spool_mm,
+    best_weaves: [[0, 2, 4, 0, 3], [3, 5, 1, 3, 0, 2, 5]],
+  }
 }

@@ -1,0 +1,27 @@
+// A hoop and the notches round its rim.
+import ./geometry { Coordinate, Point, Wire, hoop_radius, steps_per_mm }
+
+// Each notch is given in degrees clockwise from the top, and is known by its place in this list.
+pub data Hoop { angles: List<Int> }
+
+pub fn Hoop.evenly_notched(count: Int) -> Hoop {
+  Hoop { angles: List.filled_by(count, i => (360 * i + count / 2) / count) }
+}
+
+pub fn Hoop.has(self, notch: Int) -> Bool { 0 <= notch < @angles.size }
+
+pub fn Hoop.point(self, notch: Int) -> Point {
+  angle = F64(@angles[notch]).to_radians()
+  Point { x: scaled(angle.sin()), y: scaled(-angle.cos()) }
+}
+
+fn scaled(fraction: F64) -> Coordinate {
+  (fraction * F64(hoop_radius)).round().to_int_clamped(-hoop_radius, hoop_radius)
+}
+
+pub fn Hoop.wire(self, from: Int, to: Int) -> Wire { Wire { from: @point(from), to: @point(to) } }
+
+// What a stretch takes from the spool, to the nearest millimeter.
+pub fn length_mm(wire: Wire) -> Int {
+  (wire.squared_length().isqrt() + steps_per_mm / 2) / steps_per_mm
+}

@@ -1,0 +1,47 @@
+// An order as far as it has been strung. All its hoops share one spool.
+import ./order { Order }
+import ./strand { Refusal, Strand }
+
+pub type Job { pub readonly order: Order, pub readonly strands: List<Strand> }
+  claim @strands.size == @order.hoops.size
+  // No more wire is ever used than the spool holds.
+  claim total_mm(@strands) <= @order.spool_mm
+
+fn total_mm(strands: [Strand]) -> Int { strands.sum(strand => strand.used_mm()) }
+
+pub fn Job.new(take order: Order) -> Job {
+  Job { strands: order.hoops.map(hoop => Strand(hoop)), order }
+}
+
+// Strings saved weaves again by the usual rules, and stops each where it breaks one.
+pub fn Job.restore(take order: Order, weaves: [List<Int>]) -> Job {
+  var job = Job(order)
+  for level in 0..min(weaves.size, job.strands.size) {
+    for notch in weaves[level] {
+      job.tie(level, notch) catch _ { break }
+    }
+  }
+
+  job
+}
+
+pub fn Job.weaves(self) -> List<List<Int>> { @strands.map(strand => strand.notches) }
+pub fn Job.used_mm(self) -> Int { total_mm(@strands) }
+pub fn Job.left_mm(self) -> Int { @order.spool_mm - @used_mm() }
+
+pub fn Job.tie(edit self, level: Int, notch: Int) {
+  claim if fails { identical(self, old self) }
+
+  @restring(level, @strands[level].tied_to(notch))
+}
+
+pub fn Job.restring(edit self, level: Int, take strand: Strand) {
+  claim if fails { identical(self, old self) } else { @strands[level] == old strand }
+  claim every other, kept in old @strands { other == level or @strands[other] == kept }
+
+  var strands = @strands
+  strands[level] = strand
+  missing_mm = total_mm(strands) - @order.spool_mm
+  if missing_mm > 0 { fail Refusal.not_enough_wire(missing_mm) }
+  @strands = strands
+}

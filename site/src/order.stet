@@ -1,0 +1,33 @@
+// What a customer asks for: a mixed batch to sort, and the hoops and the wire to do it with.
+import ./geometry { Width }
+import ./hoop { Hoop }
+import ./survey { narrowest_hole }
+
+pub table Glass | light: Literal | body: Literal | dark: Literal {
+  amber         | "#ffe9a8"      | "#f5a524"     | "#96500a"
+  cobalt        | "#b9d4ff"      | "#3f74f0"     | "#16297e"
+  jade          | "#c9ffe6"      | "#2fc48d"     | "#0a5c43"
+  rose          | "#ffdcec"      | "#f277ae"     | "#93265c"
+  violet        | "#e8d6ff"      | "#9d6bf0"     | "#46218f"
+  pearl         | "#ffffff"      | "#e6e1d8"     | "#8d8794"
+  aqua          | "#dcfcff"      | "#4fd0e6"     | "#12657e"
+}
+
+// Every bead is wide enough for the survey to have found any hole that it fits through.
+pub type BeadWidth = Width where it >= narrowest_hole
+
+// The beads of one size.
+pub data Lot { glass: Glass, width: BeadWidth, count: Size }
+
+// The lots go from the largest beads to the smallest, and the hoops from the top of the stack down.
+// Each hoop has to keep the lot that's at its own position, and the last lot belongs in the dish.
+pub data Order {
+  key id: Text,
+  title: Text,
+  note: Text,
+  lots: List<Lot>,
+  hoops: List<Hoop>,
+  spool_mm: Size,
+  // The notches of the shortest weave that's known for each hoop.
+  best_weaves: List<List<Int>>,
+} where lots.size == hoops.size + 1 and best_weaves.size == hoops.size
