@@ -1,5 +1,5 @@
 import ./job
-import ./sieve
+import ./batch
 
 view Page() {
   <main class="flow"><h1>"String the Bead Sieve"</h1></main>
