@@ -1,8 +1,14 @@
-import ./job
-import ./batch
-import ./order_book
-import ./rating
+import ./hoop_view { HoopInHand }
+import ./status_line { StatusLine }
 
 view Page() {
-  <main class="flow"><h1>"String the Bead Sieve"</h1></main>
+  <div class="workshop dark">
+    <header><h1>"String the Bead Sieve"</h1></header>
+    <main>
+      <section class="work" aria-label="Workbench">
+        <HoopInHand/>
+        <StatusLine/>
+      </section>
+    </main>
+  </div>
 }

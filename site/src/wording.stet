@@ -1,0 +1,33 @@
+// What the page says about a sieve.
+import ./geometry { Width }
+import ./order { Lot }
+import ./sieve { Finding, Sieve }
+import ./strand { Refusal }
+
+// A width in millimeters, such as "34" or "31.6".
+pub fn mm(width: Width) -> Text {
+  if width % 10 == 0 { "{width / 10}" } else { "{width / 10}.{width % 10}" }
+}
+
+pub fn lot_name(lot: Lot) -> Text { "{mm(lot.width)} mm {lot.glass.name}" }
+
+pub fn describe(finding: Finding, kept: Lot, dropped: Lot) -> Text {
+  match finding {
+    :leaks(count) => "{count.with_noun("hole")} would leak the {lot_name(kept)}."
+    :too_tight => "Too tight: no hole lets the {lot_name(dropped)} through."
+    :sound => "Every hole holds the {lot_name(kept)}, and the {dropped.glass.name} can fall."
+  }
+}
+
+pub fn measurements(sieve: Sieve) -> Text {
+  widest = sieve.holes.values().map(circle => circle.width).max() else return "There are no holes."
+  "{sieve.holes.size.with_noun("hole")}, the widest {mm(widest)} mm"
+}
+
+pub fn explain(refusal: Refusal) -> Text {
+  match refusal {
+    :no_such_notch => "This hoop has no such notch."
+    :already_strung => "There's already a wire between those two notches."
+    :not_enough_wire(missing_mm) => "The wire is {missing_mm} mm too short to reach that notch."
+  }
+}
