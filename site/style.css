@@ -11,6 +11,7 @@
   --wood: #b98a55;
   --wood-dark: #5d3d1e;
   --copper: #e58a48;
+  --gold: #ffce5c;
   --leak: #ff8573;
   --pass: #7fdcbb;
   --block: #8fa3b0;
@@ -23,6 +24,15 @@ body {
 
 .workshop { max-width: 84rem; margin-inline: auto; padding: 0.75rem 1.5rem; background: none }
 h1 { margin: 0; font-size: 1.5rem; font-weight: 500 }
+
+main {
+  display: grid;
+  grid-template-columns: minmax(14rem, 17rem) minmax(0, 1fr) minmax(14rem, 17rem);
+  gap: 1.5rem;
+  align-items: start;
+}
+
+.brief { display: grid; gap: 1.75rem; padding-top: 1.5rem }
 
 /* The hoop takes whatever height the header and the controls leave. */
 .work { width: min(100%, max(100dvh - 13rem, 22rem)); margin-inline: auto }

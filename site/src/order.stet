@@ -3,14 +3,15 @@ import ./geometry { Width }
 import ./hoop { Hoop }
 import ./survey { narrowest_hole }
 
-pub table Glass | light: Literal | body: Literal | dark: Literal {
-  amber         | "#ffe9a8"      | "#f5a524"     | "#96500a"
-  cobalt        | "#b9d4ff"      | "#3f74f0"     | "#16297e"
-  jade          | "#c9ffe6"      | "#2fc48d"     | "#0a5c43"
-  rose          | "#ffdcec"      | "#f277ae"     | "#93265c"
-  violet        | "#e8d6ff"      | "#9d6bf0"     | "#46218f"
-  pearl         | "#ffffff"      | "#e6e1d8"     | "#8d8794"
-  aqua          | "#dcfcff"      | "#4fd0e6"     | "#12657e"
+// `paint` names the gradient that bead_picture makes from the three colors.
+pub table Glass | paint: Literal       | light: Literal | body: Literal | dark: Literal {
+  amber         | "url(#glass-amber)"  | "#ffe9a8"      | "#f5a524"     | "#96500a"
+  cobalt        | "url(#glass-cobalt)" | "#b9d4ff"      | "#3f74f0"     | "#16297e"
+  jade          | "url(#glass-jade)"   | "#c9ffe6"      | "#2fc48d"     | "#0a5c43"
+  rose          | "url(#glass-rose)"   | "#ffdcec"      | "#f277ae"     | "#93265c"
+  violet        | "url(#glass-violet)" | "#e8d6ff"      | "#9d6bf0"     | "#46218f"
+  pearl         | "url(#glass-pearl)"  | "#ffffff"      | "#e6e1d8"     | "#8d8794"
+  aqua          | "url(#glass-aqua)"   | "#dcfcff"      | "#4fd0e6"     | "#12657e"
 }
 
 // Every bead is wide enough for the survey to have found any hole that it fits through.

@@ -31,3 +31,13 @@ pub fn explain(refusal: Refusal) -> Text {
     :not_enough_wire(missing_mm) => "The wire is {missing_mm} mm too short to reach that notch."
   }
 }
+
+// The name of a place in a stack of `sieve_count` sieves, counting down to the dish.
+pub table place_name(level: Int, sieve_count: Int) -> Str {
+  0 | 1 => "sieve"
+  0 | _ => "top sieve"
+  1 | 2 => "lower sieve"
+  _ | _ => "dish"
+}
+
+pub fn capitalized(text: Str) -> Text { "{text[..1].upper_ascii()}{text[1..]}" }

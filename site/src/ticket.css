@@ -1,0 +1,55 @@
+.ticket {
+  position: relative;
+  padding: 1.6rem 1.25rem 1.1rem;
+  border-radius: 3px;
+  background: linear-gradient(170deg, #f8efdc, #ecdec2);
+  color: #33261a;
+  box-shadow: 0 0.6rem 1.6rem #0007;
+  rotate: -1deg;
+}
+
+/* The pin that holds the ticket up. */
+.ticket::before {
+  content: "";
+  position: absolute;
+  inset: 0.5rem auto auto calc(50% - 0.35rem);
+  width: 0.7rem;
+  aspect-ratio: 1;
+  border-radius: 50%;
+  background: radial-gradient(circle at 35% 30%, #ffd9a8, #a95a1e);
+  box-shadow: 0 2px 3px #0008;
+}
+
+h2 { margin: 0; font-size: 1.5rem; font-weight: 600; line-height: 1.15 }
+.note { margin: 0.5rem 0 0.9rem; font: italic 1.05rem/1.35 var(--font-heading); color: #5b4730 }
+ul { display: grid; gap: 0.5rem; margin: 0; padding: 0; list-style: none }
+li { margin: 0 }
+.ticket ul { padding-top: 0.9rem; border-top: 1px dashed #b49c72 }
+.ticket li { display: flex; align-items: center; gap: 0.75rem }
+.ticket small { display: block; color: #5b4730 }
+.swatch { flex: none; width: 2.75rem; height: 2.75rem; filter: drop-shadow(1px 2px 1.5px #0005) }
+
+.spool { display: grid; gap: 0.5rem }
+.left { margin: 0; color: var(--muted-foreground) }
+.left b { font: 600 1.6rem var(--font-heading); color: var(--foreground) }
+
+.reel {
+  padding-block: 0.3rem;
+  border-inline: 0.45rem solid var(--wood);
+  border-radius: 4px;
+  background: linear-gradient(var(--wood-dark), #7a5329, var(--wood-dark)) center / 100% 0.7rem no-repeat;
+}
+
+.coil {
+  height: 1.5rem;
+  background:
+    linear-gradient(#0005, #fff5 35%, transparent 55%, #0007),
+    repeating-linear-gradient(94deg, var(--copper) 0 3px, #7c3d14 3px 4px);
+  transition: width 0.3s;
+}
+
+.targets { gap: 0.1rem; font-size: 0.9rem; color: var(--muted-foreground) }
+.missed { text-decoration: line-through; opacity: 0.7 }
+
+.stars { color: #ffffff30; white-space: nowrap }
+.stars .earned { color: var(--gold) }

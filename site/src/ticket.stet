@@ -1,0 +1,55 @@
+// The order, as it's pinned up beside the bench, and the spool that goes with it.
+import ./bead_picture { Swatch }
+import ./bench
+import ./order { Order }
+import ./rating { max_stars }
+import ./wording
+
+pub view Ticket(order: Order) {
+  <article class="ticket light">
+    <h2>{order.title}</h2>
+    <p class="note">{order.note}</p>
+    <ul>
+      for level, lot in order.lots key level {
+        verb = if level < order.hoops.size { "Keep on" } else { "Drop into" }
+        <li>
+          <Swatch
+            class="swatch"
+            glass={lot.glass}
+            scale={F64(lot.width) / F64(order.lots[0].width)}
+          />
+          <div>
+            <b>"{lot.count} {lot.glass.name}, {wording.mm(lot.width)} mm"</b>
+            <small>"{verb} the {wording.place_name(level, order.hoops.size)}"</small>
+          </div>
+        </li>
+      }
+    </ul>
+  </article>
+}
+
+pub view Spool() {
+  live spool_mm = bench.order.spool_mm
+  live left_mm = bench.job.left_mm()
+
+  <section class="spool" aria-label="The spool">
+    <p class="left"><b>"{@left_mm} mm"</b> " of wire left, out of {@spool_mm}"</p>
+    <div class="reel" aria-hidden="true">
+      <div class="coil" style.width="{@left_mm * 100 / @spool_mm}%"></div>
+    </div>
+    <ul class="targets">
+      for stars in 2..=max_stars {
+        spare_mm = @spool_mm - rating.limit_mm(bench.order, stars)
+        <li class.missed={@left_mm < spare_mm}>
+          <Stars count={stars}/> " with {spare_mm} mm left"
+        </li>
+      }
+    </ul>
+  </section>
+}
+
+pub view Stars(count: Int) {
+  <span class="stars" role="img" aria-label={count.with_noun("star")}>
+    for star in 1..=max_stars { <span class.earned={star <= count}>"★"</span> }
+  </span>
+}
