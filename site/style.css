@@ -23,6 +23,7 @@ body {
 }
 
 .workshop { max-width: 84rem; margin-inline: auto; padding: 0.75rem 1.5rem; background: none }
+.workshop > header { display: flex; flex-wrap: wrap; align-items: center; justify-content: space-between; gap: 0.5rem 1.5rem; margin-bottom: 0.5rem }
 h1 { margin: 0; font-size: 1.5rem; font-weight: 500 }
 
 main {
@@ -35,7 +36,9 @@ main {
 .brief { display: grid; gap: 1.75rem; padding-top: 1.5rem }
 
 /* The hoop takes whatever height the header and the controls leave. */
-.work { width: min(100%, max(100dvh - 13rem, 22rem)); margin-inline: auto }
+.work { --controls: 12.5rem }
+.work.stacked { --controls: 15.25rem }
+.work .hoop { max-width: max(100dvh - var(--controls), 22rem); margin-inline: auto }
 
 @media (prefers-reduced-motion: reduce) {
   *, ::before, ::after { animation: none !important; transition: none !important }

@@ -1,20 +1,24 @@
 import ./bead_picture { GlassColors }
 import ./bench
 import ./hoop_view { HoopInHand }
+import ./pickers { OrderPicker, SievePicker }
 import ./status_line { StatusLine }
 import ./ticket { Spool, Ticket }
 
 view Page() {
   <div class="workshop dark">
     <GlassColors/>
-    <header><h1>"String the Bead Sieve"</h1></header>
+    <header>
+      <h1>"String the Bead Sieve"</h1>
+      <OrderPicker/>
+    </header>
     <main>
       <div class="brief">
         <Ticket order={bench.order}/>
         <Spool/>
       </div>
-      <section class="work" aria-label="Workbench">
-        <HoopInHand/>
+      <section class="work" class.stacked={bench.order.hoops.size > 1} aria-label="Workbench">
+        <SievePicker><HoopInHand/></SievePicker>
         <StatusLine/>
       </section>
     </main>

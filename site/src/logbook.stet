@@ -1,0 +1,16 @@
+// What's kept in the browser between visits.
+import json { Json }
+
+// The notches that each hoop's wire visits, and the least wire that the order was ever filled with.
+pub data Entry { weaves: List<List<Int>> = [], best_mm: Size? = none }
+pub Entry is Json
+
+// The entries are under their orders' ids.
+pub data Logbook { entries: Map<Text, Entry> = Map(), last_opened: Text = "" }
+pub Logbook is Json
+
+pub fn Logbook.entry(self, id: Str) -> Entry { @entries.get(id) else Entry {} }
+
+pub fn Logbook.save_weaves(edit self, id: Str, weaves: [List<Int>]) {
+  @entries.get_or_insert(id, Entry {}).weaves = weaves
+}
