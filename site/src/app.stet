@@ -1,12 +1,22 @@
+import widgets/shortcuts
+import widgets/tooltips
 import ./bead_picture { GlassColors }
 import ./bench
 import ./hoop_view { HoopInHand }
 import ./pickers { OrderPicker, SievePicker }
 import ./status_line { StatusLine }
 import ./ticket { Spool, Ticket }
+import ./toolbar { Toolbar }
 
 view Page() {
-  <div class="workshop dark">
+  var listener = shortcuts.Listener()
+
+  <div
+    class="workshop dark"
+    on.keydown={
+      if @listener.press(event, toolbar.commands) is some(tool) { toolbar.use_tool(tool) }
+    }
+  >
     <GlassColors/>
     <header>
       <h1>"String the Bead Sieve"</h1>
@@ -20,7 +30,9 @@ view Page() {
       <section class="work" class.stacked={bench.order.hoops.size > 1} aria-label="Workbench">
         <SievePicker><HoopInHand/></SievePicker>
         <StatusLine/>
+        <Toolbar/>
       </section>
     </main>
+    <tooltips.Tooltips/>
   </div>
 }

@@ -1,19 +1,22 @@
 // The state of the workbench: which order and hoop are in hand, and how they're strung.
 import storage
+import extra/undo { History }
 import ./job { Job }
 import ./logbook { Logbook }
 import ./order_book { orders }
 import ./sieve { Sieve, judge_stack }
-import ./strand { Refusal }
+import ./strand { Refusal, Strand }
 
 // The weaves are kept only here, so every tab shows the same ones.
-live saved = storage.slot("logbook", Logbook {}, on.outside_change: @refusal = none)
+live saved = storage.slot("logbook", Logbook {}, on.outside_change: forget_steps())
 
 pub var order_number = orders.find_where(order => order.id == @saved.value.last_opened) else 0
 pub var level = 0
 
 // Why the last thing that the player tried didn't happen.
 pub var refusal: Refusal? = none
+
+pub var history = History<List<List<Int>>>.new()
 
 pub live logbook = @saved.value
 pub live order = orders[@order_number]
@@ -29,6 +32,7 @@ pub live dropped = @order.lots[@level + 1]
 pub fn open_order(number: Size) {
   if number == @order_number { return }
   pick_up(0)
+  forget_steps()
   @order_number = number
   id = @order.id
   @saved.change(it => it.last_opened = id)
@@ -39,19 +43,52 @@ pub fn pick_up(level: Int) {
   @refusal = none
 }
 
+// Going back to the notch that the wire has just come from unpicks that stretch.
 pub fn tie(notch: Int) {
   if @strand.loose_end() == notch { return }
-  var next = copy @job
-  next.tie(@level, notch) catch refusal {
-    @refusal = refusal
-    return
+  if @strand.previous_notch() == notch {
+    unpick()
+  } else {
+    restring(@strand.tied_to(notch)) catch refusal { @refusal = refusal }
   }
+}
 
+pub fn unpick() { rework(@strand.unpicked()) }
+pub fn swap_ends() { rework(@strand.reversed()) }
+pub fn clear() { rework(Strand(@strand.hoop)) }
+
+fn rework(strand: Strand) {
+  restring(strand) catch _ { panic("this change needs no more wire") }
+}
+
+fn restring(strand: Strand) {
+  var next = copy @job
+  next.restring(@level, strand)
+  @history.record(@job.weaves())
   save(next.weaves())
 }
 
+pub fn undo() {
+  var weaves = @job.weaves()
+  if @history.undo(edit weaves) { save(weaves) }
+}
+
+pub fn redo() {
+  var weaves = @job.weaves()
+  if @history.redo(edit weaves) { save(weaves) }
+}
+
+// This also picks up the sieve that changes, so that Undo never works out of sight.
 fn save(weaves: [List<Int>]) {
+  for level, strand in @job.strands {
+    if strand.notches != weaves[level] { pick_up(level) }
+  }
+
   id = @order.id
   @saved.change(it => it.save_weaves(id, weaves))
+}
+
+fn forget_steps() {
+  @history.clear()
   @refusal = none
 }

@@ -1,0 +1,13 @@
+.toolbar { display: flex; flex-wrap: wrap; justify-content: center; gap: 0.5rem 0.15rem; margin-top: 0.4rem }
+
+.tool {
+  flex-direction: column;
+  gap: 0.15rem;
+  min-width: 3.25rem;
+  height: auto;
+  padding: 0.4rem 0.4rem 0.3rem;
+  font-size: 0.8rem;
+}
+
+.tool :global(svg) { width: 1.15rem; height: 1.15rem }
+.tool:disabled { background: none; border-color: transparent; opacity: 0.5 }

@@ -1,0 +1,57 @@
+// The tools under the hoop, and their keys.
+import icons { Icon }
+import widgets/shortcuts { Command, Keys }
+import ./bench
+
+pub table Tool | label: Str  | keys: Keys    | tip: Str {
+  undo         | "Undo"      | "mod+z"       | "Undo"
+  redo         | "Redo"      | "mod+shift+z" | "Redo"
+  unpick       | "Unpick"    | "backspace"   | "Wind the last stretch back on the spool"
+  swap_ends    | "Other end" | "e"           | "Carry on from the wire's other end"
+  clear        | "Clear"     | "c"           | "Take all the wire off this hoop"
+}
+
+pub const commands: List<Command<Tool>> =
+  Tool.all.map(tool => Command { id: tool, label: tool.label, keys: tool.keys })
+
+fn can_use(tool: Tool) -> Bool {
+  match tool {
+    :undo => bench.history.can_undo()
+    :redo => bench.history.can_redo()
+    :unpick | :clear => not bench.strand.notches.is_empty()
+    :swap_ends => bench.strand.notches.size > 1
+  }
+}
+
+pub fn use_tool(tool: Tool) {
+  if not can_use(tool) { return }
+  match tool {
+    :undo => bench.undo()
+    :redo => bench.redo()
+    :unpick => bench.unpick()
+    :swap_ends => bench.swap_ends()
+    :clear => bench.clear()
+  }
+}
+
+pub view Toolbar() {
+  <div class="toolbar" role="group" aria-label="Tools">
+    <ToolButton tool={:undo}><Icon name={icons.undo_2}/></ToolButton>
+    <ToolButton tool={:redo}><Icon name={icons.redo_2}/></ToolButton>
+    <ToolButton tool={:unpick}><Icon name={icons.scissors}/></ToolButton>
+    <ToolButton tool={:swap_ends}><Icon name={icons.arrow_left_right}/></ToolButton>
+    <ToolButton tool={:clear}><Icon name={icons.eraser}/></ToolButton>
+  </div>
+}
+
+view ToolButton(tool: Tool, children: view()) {
+  <button
+    class="ghost tool"
+    data-tip={tool.tip}
+    disabled={not can_use(tool)}
+    on.click={use_tool(tool)}
+  >
+    children()
+    {tool.label}
+  </button>
+}
