@@ -1,28 +1,105 @@
 // The hoop that's in hand, with the notches that the player strings the wire through.
+import widgets/list_keys
 import ./bench
+import ./hand
+import ./hoop { length_mm }
 import ./sieve_picture { Gauges, Holes, Rim, Wires }
-import ./vector { hoop_radius_mm }
+import ./vector { Vector, hoop_radius_mm }
+
+const picture_mm = 124.0
+
+fn position_of(event: PointerEvent) -> Vector {
+  Vector { x: event.x / event.width - 0.5, y: event.y / event.height - 0.5 } * picture_mm
+}
 
 pub view HoopInHand() {
-  <svg class="hoop" viewBox="-62 -62 124 124" role="group" aria-label="The hoop">
+  <svg
+    class="hoop"
+    viewBox="{-picture_mm / 2.0} {-picture_mm / 2.0} {picture_mm} {picture_mm}"
+    role="group"
+    aria-label="The hoop"
+    on.pointermove={hand.move_to(position_of(event), event.id)}
+    on.pointerup={hand.release(position_of(event), event.id)}
+    on.pointerleave={hand.leave()}
+    on.pointercancel={hand.let_go()}
+  >
     <Holes sieve={bench.sieve} kept={bench.kept} dropped={bench.dropped}/>
     <Rim/>
     <Gauges sieve={bench.sieve} kept={bench.kept} dropped={bench.dropped}/>
     <Wires wires={bench.sieve.wires}/>
+    if bench.strand.loose_end() is some(end) { <NextStretch end={end}/> }
     for notch, angle in bench.strand.hoop.angles key notch { <Notch notch={notch} angle={angle}/> }
   </svg>
 }
 
-// It's drawn at the top of the hoop, and turned into place.
+// The wire that's being aimed, which hangs slack until it's near a notch.
+view NextStretch(end: Int) {
+  hoop = bench.strand.hoop
+  from = Vector.at(hoop.point(end))
+
+  if hand.aim is some(notch) and hoop.has(notch) {
+    to = Vector.at(hoop.point(notch))
+    cost_mm = length_mm(hoop.wire(end, notch))
+    if bench.strand.previous_notch() == notch {
+      <Proposal from={from} to={to} label="Unpick" is_warning={true}/>
+    } else if notch != end and not bench.strand.joins(end, notch) {
+      <Proposal
+        from={from}
+        to={to}
+        label="{cost_mm} mm"
+        is_warning={cost_mm > bench.job.left_mm()}
+      />
+    }
+  } else if hand.position is some(to) and to.length() < hoop_radius_mm {
+    sag = (from + to) / 2.0 + Vector { y: (to - from).length() * 0.12 }
+    <path class="slack" d="M {from.svg()} Q {sag.svg()} {to.svg()}"/>
+  }
+}
+
+view Proposal(from: Vector, to: Vector, label: Str, is_warning: Bool) {
+  <g class="proposal" class.unwise={is_warning}>
+    <path d="M {from.svg()} L {to.svg()}"/>
+    <g transform="translate({(from * 0.3 + to * 0.7).svg()})">
+      <rect x="-7" y="-2.6" width="14" height="5.2" rx="2.6"/>
+      <text>{label}</text>
+    </g>
+  </g>
+}
+
+fn walk_rim(event: KeyEvent, from: Int) {
+  move = list_keys.move_for(event.key, :row) else list_keys.move_for(event.key, :column) else return
+  notch =
+    list_keys.item_after(move, from, bench.strand.hoop.angles.size, :wrap, _ => true) else return
+  event.prevent_default()
+  Window.focus("notch-{notch}")
+  hand.aim_by_key(notch)
+}
+
+// It's drawn at the top of the hoop, and turned into place. Its empty pointermove handler makes a
+// drag follow the pointer off the picture. A click with no count comes from a screen reader.
 view Notch(notch: Int, angle: Int) {
+  live is_loose_end = bench.strand.loose_end() == notch
+
   <g
+    id="notch-{notch}"
     class="notch"
     class.used={bench.strand.notches.has(notch)}
-    class.loose-end={bench.strand.loose_end() == notch}
+    class.loose-end={@is_loose_end}
+    class.aimed={hand.aim == notch}
+    class.inviting={bench.strand.notches.is_empty()}
     transform="rotate({angle}) translate(0 {-hoop_radius_mm})"
     role="button"
     aria-label="Notch {notch + 1}"
-    on.click={bench.tie(notch)}
+    aria-current={@is_loose_end}
+    tabindex={if notch == (bench.strand.loose_end() else 0) { 0 } else { -1 }}
+    on.pointerdown={if event.button == 0 { hand.press(notch, event.id) }}
+    on.pointermove={}
+    on.click={if event.click_count == 0 { bench.tie(notch) }}
+    on.keydown={walk_rim(event, notch)}
+    on.keydown.enter={bench.tie(notch)}
+    on.keydown.space.prevent={bench.tie(notch)}
+    on.keydown.escape={hand.let_go()}
+    on.blur={hand.stop_aiming_at(notch)}
   >
     <circle class="reach" cy="-2" r="8.5"/>
     <path class="cut" d="M -1.7 0.2 L 0 -3.4 L 1.7 0.2 Z"/>

@@ -1,9 +1,10 @@
 // Steps and questions that the page tests share.
 import test_tabs { BrowserTab, css }
 
-// Clicks these notches, by the numbers that the page shows.
+// Ties the wire to these notches, by the numbers that the page shows. It uses the keyboard, since a
+// test that points at the hoop has to run in Chromium, which is slower.
 pub fn string_through(tab: BrowserTab, notches: [Int]) {
-  for notch in notches { tab.click("Notch {notch}") }
+  for notch in notches { tab.press_in("Notch {notch}", "enter") }
 }
 
 pub fn status(tab: BrowserTab) -> Text { tab.texts(css(".status-line p")).join(" ") }

@@ -27,7 +27,7 @@ pub fn Strand.wires(self) -> List<Wire> {
 
 pub fn Strand.used_mm(self) -> Int { @wires().sum(wire => length_mm(wire)) }
 
-fn Strand.joins(self, a: Int, b: Int) -> Bool {
+pub fn Strand.joins(self, a: Int, b: Int) -> Bool {
   for i in 1..@notches.size {
     stretch = (@notches[i - 1], @notches[i])
     if stretch == (a, b) or stretch == (b, a) { return true }

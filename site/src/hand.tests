@@ -1,0 +1,79 @@
+import test_tabs { BrowserTab, css, open_blank_tab, open_tab }
+import ./playing { status, string_through, wire_count, wire_left }
+
+with test_tabs
+
+// Points are in millimeters from the middle of the hoop.
+fn point_to(tab: BrowserTab, x: F64, y: F64) { tab.point_at(css(".hoop"), x, y) }
+
+// Takes hold of the first notch, and drags the wire to the fourth without letting go.
+fn drag_across(tab: BrowserTab) {
+  point_to(tab, 0.0, -53.0)
+  tab.pointer_down()
+  point_to(tab, 2.0, 48.0)
+}
+
+test "a drag from notch to notch shows its cost, and strings one stretch" {
+  tab = open_tab("/")
+  drag_across(tab)
+  expect tab.texts(css(".proposal")) == ["100 mm"] and wire_count(tab) == 0
+  tab.pointer_up()
+  expect wire_count(tab) == 1 and wire_left(tab) == "380 mm"
+}
+
+test "a drag that's dropped in the middle, or ended by Escape, strings nothing" {
+  tab = open_tab("/")
+  drag_across(tab)
+  if each(true, false) { point_to(tab, 5.0, 5.0) } else { tab.press("escape") }
+  tab.pointer_up()
+  expect status(tab) == "Now choose another notch to stretch the wire to."
+}
+
+test "a drag whose wire is undone on the way strings nothing" {
+  tab = open_tab("/")
+  drag_across(tab)
+  tab.press("ctrl+z")
+  tab.pointer_up()
+  expect status(tab) == "Choose a notch on the rim to anchor the wire."
+}
+
+test "aiming warns of a notch that's out of reach, and of one that would unpick" {
+  tab = open_tab("/")
+  string_through(tab, [1, 3, 5, 1, 4, 5])
+  point_to(tab, 43.0, -25.0)
+  expect tab.texts(css(".proposal.unwise")) == ["100 mm"]
+  point_to(tab, -43.0, -25.0)
+  expect tab.texts(css(".proposal:not(.unwise)")) == ["50 mm"]
+  point_to(tab, 0.0, 50.0)
+  expect tab.texts(css(".proposal")) == ["Unpick"]
+}
+
+test "a finger can drag or tap, and a second finger or a canceled touch strings nothing" {
+  tab = open_blank_tab()
+  tab.add_touch_screen()
+  tab.visit("/")
+  hoop = css(".hoop")
+  tab.finger_down(hoop, 0.0, -53.0)
+  tab.finger_move(hoop, 0.0, 53.0)
+  tab.finger_down(hoop, 45.0, 26.0, finger: 2)
+  tab.cancel_touch()
+  expect wire_count(tab) == 0 and tab.count(css(".proposal")) == 0
+
+  tab.finger_down(hoop, 0.0, -53.0)
+  tab.finger_move(hoop, 0.0, 53.0)
+  tab.finger_up()
+  tab.tap("Notch 2")
+  expect wire_left(tab) == "293 mm"
+}
+
+test "the arrow keys go round the rim, and Enter or Space ties the wire" {
+  tab = open_tab("/")
+  tab.press_in("Notch 1", "enter")
+  tab.press("left")
+  tab.press("left")
+  expect tab.is_focused("Notch 5") and tab.texts(css(".proposal")) == ["87 mm"]
+  tab.press("space")
+  tab.press("down")
+  tab.press("enter")
+  expect wire_left(tab) == "343 mm"
+}
