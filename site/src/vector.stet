@@ -1,5 +1,5 @@
 // Positions and velocities for drawing and for the shake, in millimeters. No rule depends on these.
-import ./geometry { Point, Width, steps_per_mm }
+import ./geometry { Coordinate, Point, Width, steps_per_mm }
 
 pub data Vector { x: F64 = 0.0, y: F64 = 0.0 }
 pub Vector is vector
@@ -12,6 +12,15 @@ pub fn Vector.at(point: Point) -> Vector {
   Vector { x: F64(point.x), y: F64(point.y) } / F64(steps_per_mm)
 }
 
+pub fn Vector.toward(radians: F64) -> Vector { Vector { x: radians.cos(), y: radians.sin() } }
+
+pub fn Vector.nearest_point(self) -> Point { Point { x: coordinate(@x), y: coordinate(@y) } }
+
+fn coordinate(mm: F64) -> Coordinate {
+  (mm * F64(steps_per_mm)).round().to_int_clamped(-geometry.hoop_radius, geometry.hoop_radius)
+}
+
+pub fn Vector.dot(self, other: Vector) -> F64 { @x * other.x + @y * other.y }
 pub fn Vector.length(self) -> F64 { (@x * @x + @y * @y).sqrt() }
 
 // A vector of zero has no direction, and stays zero.

@@ -1,0 +1,69 @@
+import ./geometry { fits }
+import ./job { Job }
+import ./order { Order }
+import ./order_book { orders }
+import ./sieve { Sieve }
+
+fn shake_of(order: Order, weaves: [List<Int>], seed: Int) -> Shake {
+  sieves = Job.restore(order, weaves).strands.map(strand => Sieve(strand.wires()))
+  Shake(Batch(order.lots, sieves), seed)
+}
+
+fn finished(order: Order, weaves: [List<Int>], seed: Int) -> Shake {
+  var shake = shake_of(order, weaves, seed)
+  shake.finish()
+  shake
+}
+
+test "sound sieves leave every bead at its own level, in good time" {
+  set_time_limit(120s)
+  order = orders[each(0..orders.size)]
+  for seed in 0..4 {
+    shake = finished(order, order.best_weaves, seed)
+    expect shake.batch.beads.all(bead => bead.level == bead.lot)
+    expect shake.bodies.all(body => not body.is_falling())
+    expect shake.seconds < 12.0
+  }
+}
+
+test "a bead is only ever seen falling where it fits, and never outside the rim" {
+  order = orders[each(4, 6)]
+  var shake = shake_of(order, order.best_weaves, 1)
+  while not shake.is_over() {
+    shake.advance(0.03)
+    for i, body in shake.bodies {
+      expect body.position.length() + body.radius < 50.01
+      level = shake.batch.beads[i].level
+      if body.is_falling() and level > 0 {
+        circle = Circle { center: body.position.nearest_point(), width: shake.width(i) }
+        expect fits(shake.batch.sieves[level - 1].wires, circle)
+      }
+    }
+  }
+}
+
+test "everything falls through an empty hoop" {
+  batch = finished(orders[0], [], 1).batch
+  expect batch.tally(0) == [0, 3] and batch.tally(1) == [0, 9]
+}
+
+test "a shake ends even if nothing can fall" {
+  // The widest of these holes is 19.9 mm, and the smaller beads are 25 mm.
+  shake = finished(Order { ..orders[4], spool_mm: 999 }, orders[5].best_weaves, 1)
+  expect shake.batch.tally(1) == [4, 0] and shake.seconds < 5.0
+}
+
+test "a shake ends the same way at any frame rate" {
+  var slow = shake_of(orders[0], [[0, 3, 1, 4]], 5)
+  while not slow.is_over() { slow.advance(0.047) }
+  expect slow.bodies == finished(orders[0], [[0, 3, 1, 4]], 5).bodies
+}
+
+test "no beads overlap in the tray" {
+  bodies = body.in_tray(orders[each(0..orders.size)].lots)
+  for i, a in bodies {
+    for b in bodies[..i] {
+      expect (a.position - b.position).length() > a.radius + b.radius - 0.2
+    }
+  }
+}
