@@ -35,6 +35,8 @@ main {
 
 .brief { display: grid; gap: 1.75rem; padding-top: 1.5rem }
 
+.sorting { display: grid; gap: 0.75rem; padding-top: 0.5rem }
+
 /* The hoop takes whatever height the header and the controls leave. */
 .work { --controls: 12.5rem }
 .work.stacked { --controls: 15.25rem }

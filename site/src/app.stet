@@ -4,7 +4,9 @@ import ./bead_picture { GlassColors }
 import ./bench
 import ./hoop_view { HoopInHand }
 import ./pickers { OrderPicker, SievePicker }
+import ./stand { Stand }
 import ./status_line { StatusLine }
+import ./tally { Tally }
 import ./ticket { Spool, Ticket }
 import ./toolbar { Toolbar }
 
@@ -31,6 +33,10 @@ view Page() {
         <SievePicker><HoopInHand/></SievePicker>
         <StatusLine/>
         <Toolbar/>
+      </section>
+      <section class="sorting" aria-label="The batch">
+        <Stand/>
+        <Tally/>
       </section>
     </main>
     <tooltips.Tooltips/>

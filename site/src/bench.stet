@@ -23,6 +23,7 @@ pub live order = orders[@order_number]
 pub live job = Job.restore(@order, @logbook.entry(@order.id).weaves)
 pub live sieves = @job.strands.map(strand => Sieve(strand.wires()))
 pub live findings = judge_stack(@sieves, @order.lots)
+pub live is_sound = @findings.all(finding => finding == :sound)
 
 pub live strand = @job.strands[@level]
 pub live sieve = @sieves[@level]

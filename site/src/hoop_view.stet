@@ -1,8 +1,10 @@
 // The hoop that's in hand, with the notches that the player strings the wire through.
 import widgets/list_keys
+import ./beads_from_above { BeadsFromAbove }
 import ./bench
 import ./hand
 import ./hoop { length_mm }
+import ./shaker
 import ./sieve_picture { Gauges, Holes, Rim, Wires }
 import ./vector { Vector, hoop_radius_mm }
 
@@ -23,12 +25,25 @@ pub view HoopInHand() {
     on.pointerleave={hand.leave()}
     on.pointercancel={hand.let_go()}
   >
-    <Holes sieve={bench.sieve} kept={bench.kept} dropped={bench.dropped}/>
-    <Rim/>
-    <Gauges sieve={bench.sieve} kept={bench.kept} dropped={bench.dropped}/>
-    <Wires wires={bench.sieve.wires}/>
-    if bench.strand.loose_end() is some(end) { <NextStretch end={end}/> }
-    for notch, angle in bench.strand.hoop.angles key notch { <Notch notch={notch} angle={angle}/> }
+    <g transform="translate({shaker.sway.svg()})">
+      <Holes sieve={bench.sieve} kept={bench.kept} dropped={bench.dropped}/>
+      <BeadsFromAbove are_fallen={true}/>
+      <Rim/>
+      <Wires wires={bench.sieve.wires}/>
+      <BeadsFromAbove are_fallen={false}/>
+      if not shaker.is_shaking {
+        <Gauges
+          sieve={bench.sieve}
+          kept={bench.kept}
+          dropped={bench.dropped}
+          only_leaks={shaker.shake is not none}
+        />
+      }
+      if bench.strand.loose_end() is some(end) { <NextStretch end={end}/> }
+      for notch, angle in bench.strand.hoop.angles key notch {
+        <Notch notch={notch} angle={angle}/>
+      }
+    </g>
   </svg>
 }
 

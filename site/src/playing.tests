@@ -16,3 +16,16 @@ pub fn choose_order(tab: BrowserTab, number: Int) {
 }
 
 pub fn wire_left(tab: BrowserTab) -> Text { tab.texts(css(".spool .left b")).join(" ") }
+
+// Shakes the stack, and skips to the end.
+pub fn shake_out(tab: BrowserTab) {
+  tab.click("Shake")
+  tab.click("Skip")
+}
+
+// The tally's numbers, row by row. Each row has the levels from the top down, and then the batch.
+pub fn tally_rows(tab: BrowserTab) -> List<Text> {
+  List.filled_by(tab.count(css(".tally .size")), row => {
+    tab.texts(css(".tally tbody tr:nth-child({row + 1} of :has(.size)) td"))[1..].join(" ")
+  })
+}

@@ -34,9 +34,10 @@ pub view Holes(sieve: Sieve, kept: Lot, dropped: Lot) {
 }
 
 // Each hole's largest circle, with its width.
-pub view Gauges(sieve: Sieve, kept: Lot, dropped: Lot) {
+pub view Gauges(sieve: Sieve, kept: Lot, dropped: Lot, only_leaks: Bool) {
   for _, circle in sieve.holes key circle {
     effect = effect_of(circle, kept, dropped)
+    if only_leaks and effect != :leak { continue }
     radius = radius_mm(circle.width)
     <g class="gauge {effect.name}" transform="translate({Vector.at(circle.center).svg()})">
       <circle r={radius}/>

@@ -11,3 +11,12 @@
 
 .tool :global(svg) { width: 1.15rem; height: 1.15rem }
 .tool:disabled { background: none; border-color: transparent; opacity: 0.5 }
+
+.shake { align-self: center; min-width: 8rem; height: 3rem; margin-inline-start: 0.75rem; font-size: 1.1rem }
+.shake.ready { animation: nudge 2.2s ease-in-out infinite }
+
+@keyframes nudge {
+  0%, 24%, 100% { rotate: 0deg }
+  4%, 12%, 20% { rotate: -3deg }
+  8%, 16% { rotate: 3deg }
+}

@@ -2,6 +2,7 @@
 import icons { Icon }
 import widgets/shortcuts { Command, Keys }
 import ./bench
+import ./shaker
 
 pub table Tool | label: Str  | keys: Keys    | tip: Str {
   undo         | "Undo"      | "mod+z"       | "Undo"
@@ -9,6 +10,7 @@ pub table Tool | label: Str  | keys: Keys    | tip: Str {
   unpick       | "Unpick"    | "backspace"   | "Wind the last stretch back on the spool"
   swap_ends    | "Other end" | "e"           | "Carry on from the wire's other end"
   clear        | "Clear"     | "c"           | "Take all the wire off this hoop"
+  shake        | "Shake"     | "s"           | "Tip the batch in and shake it"
 }
 
 pub const commands: List<Command<Tool>> =
@@ -20,6 +22,7 @@ fn can_use(tool: Tool) -> Bool {
     :redo => bench.history.can_redo()
     :unpick | :clear => not bench.strand.notches.is_empty()
     :swap_ends => bench.strand.notches.size > 1
+    :shake => true
   }
 }
 
@@ -31,6 +34,7 @@ pub fn use_tool(tool: Tool) {
     :unpick => bench.unpick()
     :swap_ends => bench.swap_ends()
     :clear => bench.clear()
+    :shake => if shaker.is_shaking { shaker.skip_to_end() } else { shaker.start() }
   }
 }
 
@@ -41,6 +45,17 @@ pub view Toolbar() {
     <ToolButton tool={:unpick}><Icon name={icons.scissors}/></ToolButton>
     <ToolButton tool={:swap_ends}><Icon name={icons.arrow_left_right}/></ToolButton>
     <ToolButton tool={:clear}><Icon name={icons.eraser}/></ToolButton>
+    <button
+      class="primary shake"
+      class.ready={bench.is_sound and shaker.shake is none}
+      on.click={use_tool(:shake)}
+    >
+      if shaker.is_shaking {
+        <Icon name={icons.fast_forward}/>"Skip"
+      } else {
+        <Icon name={icons.vibrate}/>"Shake"
+      }
+    </button>
   </div>
 }
 

@@ -1,0 +1,59 @@
+// The shake that's playing on the page, or that has just ended.
+import ./batch { Batch }
+import ./bench
+import ./body { Body }
+import ./order { Glass, Lot }
+import ./shake { Shake }
+import ./vector { Vector }
+
+// What a picture needs to know about a bead. Its number is its place in the batch.
+pub data Sighting { key number: Int, glass: Glass, level: Int, body: Body }
+
+pub var shake: Shake? = none
+
+pub live is_shaking = @shake is some(shake) and not shake.is_over()
+pub live sway = @shake?.sway() else Vector {}
+
+pub live sightings = if @shake is some(shake) {
+  sightings_of(shake.batch, shake.bodies)
+} else {
+  @in_tray
+}
+
+live in_tray = sightings_of(Batch(bench.order.lots, []), body.in_tray(bench.order.lots))
+
+fn sightings_of(batch: Batch, bodies: [Body]) -> List<Sighting> {
+  List.filled_by(bodies.size, number => {
+    bead = batch.beads[number]
+    Sighting { number, glass: batch.lots[bead.lot].glass, level: bead.level, body: bodies[number] }
+  })
+}
+
+pub fn start() {
+  @shake = Shake(Batch(bench.order.lots, bench.sieves), Random.below(1_000_000))
+  if Window.matches_media("(prefers-reduced-motion: reduce)") { skip_to_end() }
+}
+
+pub fn skip_to_end() {
+  if edit @shake is some(shake) { shake.finish() }
+}
+
+task play {
+  run while @is_shaking
+
+  var last_frame = await Window.next_frame()
+  loop {
+    now = await Window.next_frame()
+
+    // A hidden tab gets no frames, so a long gap counts as a short one.
+    if edit @shake is some(shake) { shake.advance(min(now - last_frame, 100.0) / 1000.0) }
+    last_frame = now
+  }
+}
+
+// A shake says nothing about a sieve that has since been changed, so the beads go back in the tray.
+task gather_beads {
+  restart on bench.job
+
+  @shake = none
+}
