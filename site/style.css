@@ -28,14 +28,14 @@ h1 { margin: 0; font-size: 1.5rem; font-weight: 500 }
 
 main {
   display: grid;
-  grid-template-columns: minmax(14rem, 17rem) minmax(0, 1fr) minmax(14rem, 17rem);
+  grid-template-columns: minmax(14rem, 17rem) minmax(0, 1fr) 17rem;
   gap: 1.5rem;
   align-items: start;
 }
 
 .brief { display: grid; gap: 1.75rem; padding-top: 1.5rem }
 
-.sorting { display: grid; gap: 0.75rem; padding-top: 0.5rem }
+.sorting { display: grid; grid-template-columns: minmax(0, 1fr); gap: 0.75rem; padding-top: 0.5rem }
 
 /* The hoop takes whatever height the header and the controls leave. */
 .work { --controls: 12.5rem }

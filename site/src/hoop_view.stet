@@ -4,6 +4,7 @@ import ./beads_from_above { BeadsFromAbove }
 import ./bench
 import ./hand
 import ./hoop { length_mm }
+import ./invitation { Invitation }
 import ./shaker
 import ./sieve_picture { Gauges, Holes, Rim, Wires }
 import ./vector { Vector, hoop_radius_mm }
@@ -31,7 +32,9 @@ pub view HoopInHand() {
       <Rim/>
       <Wires wires={bench.sieve.wires}/>
       <BeadsFromAbove are_fallen={false}/>
-      if not shaker.is_shaking {
+      if shaker.shake is none and bench.sieve.wires.is_empty() {
+        <Invitation kept={bench.kept} dropped={bench.dropped}/>
+      } else if not shaker.is_shaking {
         <Gauges
           sieve={bench.sieve}
           kept={bench.kept}

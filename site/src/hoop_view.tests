@@ -6,11 +6,13 @@ with test_tabs
 test "the page talks a newcomer through the first stretch" {
   tab = open_tab("/")
   expect status(tab) == "Choose a notch on the rim to anchor the wire."
+  expect tab.texts(css(".invitation .caption")) == ["Keep 34 mm", "Drop 14 mm"]
   tab.click("Notch 1")
   expect status(tab) == "Now choose another notch to stretch the wire to."
   tab.click("Notch 4")
   expect status(tab) == "2 holes would leak the 34 mm amber."
   expect tab.attribute(css(".hoop .copper"), "d") == "M 0 -50 L 0 50"
+  expect tab.count(css(".invitation")) == 0
 }
 
 test "each hole shows its largest circle, and those that would leak are flagged" {

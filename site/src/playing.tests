@@ -25,7 +25,6 @@ pub fn shake_out(tab: BrowserTab) {
 
 // The tally's numbers, row by row. Each row has the levels from the top down, and then the batch.
 pub fn tally_rows(tab: BrowserTab) -> List<Text> {
-  List.filled_by(tab.count(css(".tally .size")), row => {
-    tab.texts(css(".tally tbody tr:nth-child({row + 1} of :has(.size)) td"))[1..].join(" ")
-  })
+  cells = tab.texts(css(".tally tr:has(.size) td"))
+  cells.chunks(tab.count(css(".tally th"))).map(row => row[1..].join(" "))
 }

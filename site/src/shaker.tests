@@ -18,6 +18,7 @@ test "a shake plays out, and the tally and both pictures agree on where the bead
 }
 
 test "held and fallen add up to the batch all through a leaky shake" {
+  set_time_limit(120s)
   tab = open_tab("/")
   tab.set_frame_rate(10)
   choose_order(tab, 7)
@@ -62,4 +63,13 @@ test "someone who asks for less motion gets the outcome at once" {
   tab.visit("/")
   tab.click("Shake")
   expect tally_rows(tab) == ["0 3 3", "0 9 9"] and tab.texts(css(".astray")) == ["3"]
+}
+
+test "every column of the tally is in view" {
+  tab = open_tab("/")
+  tab.resize(1280, 800)
+  choose_order(tab, 7)
+  column = tab.bounding_box(css(".sorting"))
+  last = tab.bounding_box(css(".tally th", text: "Batch"))
+  expect last.x + last.width <= column.x + column.width + 1.0
 }

@@ -36,12 +36,21 @@ pub view Tally() {
 // The column for a level has that level's number as its field.
 fn columns(sieve_count: Int) -> List<data_table.Column> {
   headings = if sieve_count == 1 { "Held Fallen" } else { "Top Lower Dish" }
-  var all = [data_table.column("beads", "Beads", sortable: false)].list()
+  var all = [data_table.column("beads", "Beads", sortable: false, width: 76)].list()
   for level, heading in headings.words().list() {
-    all.push(data_table.column("{level}", heading, sortable: false, numeric: true, has_data: false))
+    all.push(
+      data_table.column(
+        "{level}",
+        heading,
+        sortable: false,
+        width: 48,
+        numeric: true,
+        has_data: false,
+      )
+    )
   }
 
-  all.push(data_table.column("batch", "Batch", sortable: false, numeric: true))
+  all.push(data_table.column("batch", "Batch", sortable: false, width: 48, numeric: true))
   all
 }
 
