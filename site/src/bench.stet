@@ -3,7 +3,9 @@ import storage
 import extra/undo { History }
 import ./job { Job }
 import ./logbook { Logbook }
+import ./order { Order }
 import ./order_book { orders }
+import ./rating
 import ./sieve { Sieve, judge_stack }
 import ./strand { Refusal, Strand }
 
@@ -87,6 +89,18 @@ fn save(weaves: [List<Int>]) {
 
   id = @order.id
   @saved.change(it => it.save_weaves(id, weaves))
+}
+
+// An order is filled by its sieves being sound, whatever the beads happened to do.
+pub fn deliver() {
+  if not @is_sound { return }
+  id = @order.id
+  used_mm = @job.used_mm()
+  @saved.change(it => it.record_filled(id, used_mm))
+}
+
+pub fn stars_earned(order: Order) -> Int {
+  rating.stars_for(order, @logbook.entry(order.id).best_mm else return 0)
 }
 
 fn forget_steps() {

@@ -1,5 +1,7 @@
 .hoop { display: block; width: 100%; user-select: none; -webkit-tap-highlight-color: transparent }
 
+.hoop.filled { background: radial-gradient(closest-side, #ffce5c66 88%, transparent) }
+
 /* A finger on the hoop drags the wire, and not the page. */
 .hoop { touch-action: pinch-zoom }
 

@@ -18,6 +18,7 @@ fn position_of(event: PointerEvent) -> Vector {
 pub view HoopInHand() {
   <svg
     class="hoop"
+    class.filled={shaker.is_over and bench.is_sound}
     viewBox="{-picture_mm / 2.0} {-picture_mm / 2.0} {picture_mm} {picture_mm}"
     role="group"
     aria-label="The hoop"

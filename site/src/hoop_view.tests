@@ -22,7 +22,7 @@ test "each hole shows its largest circle, and those that would leak are flagged"
   expect tab.texts(css(".gauge.pass .width")) == ["25"]
   expect tab.attribute(css(".gauge.leak circle"), "r") == "37.5"
   expect tab.count(css(".flag")) == 1 and tab.count(css(".hole.leak")) == 1
-  expect tab.is_visible("2 holes, the widest 75 mm")
+  expect tab.is_visible("2 holes, the widest 75 mm.")
 }
 
 test "three wires through the middle make a sound sieve" {

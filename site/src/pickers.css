@@ -18,6 +18,14 @@ button { display: grid; justify-items: center; width: 2.9rem; padding: 0.25rem 0
   font-weight: 600;
 }
 
+.filled .bead {
+  background: radial-gradient(circle at 35% 28%, #fffc, transparent 55%) var(--glass);
+  color: #10161a;
+}
+
+.rating { margin-top: 0.2rem; font-size: 0.65rem; line-height: 1 }
+button:not(.filled) .rating { visibility: hidden }
+
 [aria-current="true"] .bead { outline: 2px solid #fff; outline-offset: 2px }
 
 .sieve-tabs { justify-content: center; width: fit-content; margin-inline: auto }

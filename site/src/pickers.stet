@@ -3,18 +3,23 @@ import icons { Icon }
 import widgets/tabs
 import ./bench
 import ./order_book { orders }
+import ./ticket { Stars }
 import ./wording
 
 pub view OrderPicker() {
   <nav aria-label="Orders">
     for number, order in orders {
+      stars = bench.stars_earned(order)
       <button
         class="plain"
+        class.filled={stars > 0}
+        aria-description={stars.with_noun("star")}
         aria-label="Order {number + 1}: {order.title}"
         aria-current={number == bench.order_number}
         on.click={bench.open_order(number)}
       >
         <span class="bead" style.--glass={order.lots[0].glass.body}>"{number + 1}"</span>
+        <span class="rating"><Stars count={stars}/></span>
       </button>
     }
   </nav>

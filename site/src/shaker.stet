@@ -2,7 +2,7 @@
 import ./batch { Batch }
 import ./bench
 import ./body { Body }
-import ./order { Glass, Lot }
+import ./order { Glass }
 import ./shake { Shake }
 import ./vector { Vector }
 
@@ -12,6 +12,7 @@ pub data Sighting { key number: Int, glass: Glass, level: Int, body: Body }
 pub var shake: Shake? = none
 
 pub live is_shaking = @shake is some(shake) and not shake.is_over()
+pub live is_over = @shake is some(shake) and shake.is_over()
 pub live sway = @shake?.sway() else Vector {}
 
 pub live sightings = if @shake is some(shake) {
@@ -36,6 +37,7 @@ pub fn start() {
 
 pub fn skip_to_end() {
   if edit @shake is some(shake) { shake.finish() }
+  bench.deliver()
 }
 
 task play {
@@ -48,6 +50,7 @@ task play {
     // A hidden tab gets no frames, so a long gap counts as a short one.
     if edit @shake is some(shake) { shake.advance(min(now - last_frame, 100.0) / 1000.0) }
     last_frame = now
+    if @is_over { bench.deliver() }
   }
 }
 

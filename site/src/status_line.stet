@@ -1,22 +1,87 @@
-// The line under the hoop, which says how the sieve stands and what to do next.
+// The lines under the hoop, which say how the sieve stands and what to do next.
+import icons { Icon }
 import ./bench
+import ./order_book { orders }
+import ./rating
+import ./shaker
+import ./ticket { Stars }
 import ./wording
 
-pub view StatusLine() {
-  live finding = bench.findings[bench.level]
+live first_unsound = bench.findings.find_where(finding => finding != :sound)
 
+pub view StatusLine() {
   <div class="status-line" role="status">
     if bench.refusal is some(refusal) {
       <p class="problem">{wording.explain(refusal)}</p>
-    } else if bench.strand.notches.is_empty() {
-      <p>"Choose a notch on the rim to anchor the wire."</p>
-    } else if bench.strand.notches.size == 1 {
-      <p>"Now choose another notch to stretch the wire to."</p>
+    } else if not shaker.is_over {
+      <Progress/>
+    } else if @first_unsound is some(level) {
+      <Failure level={level}/>
     } else {
-      <p class={if @finding == :sound { "sound" } else { "problem" }}>
+      <Success/>
+    }
+  </div>
+}
+
+view Progress() {
+  live finding = bench.findings[bench.level]
+
+  <div>
+    match bench.strand.notches.size {
+      0 => <p>"Choose a notch on the rim to anchor the wire."</p>
+      1 => <p>"Now choose another notch to stretch the wire to."</p>
+      else => <p class={if @finding == :sound { "sound" } else { "problem" }}>
         {wording.describe(@finding, bench.kept, bench.dropped)}
       </p>
     }
-    <small>{wording.measurements(bench.sieve)}</small>
+    if not bench.sieve.wires.is_empty() {
+      <small>"{wording.measurements(bench.sieve)}.{next_step()}"</small>
+    }
   </div>
+}
+
+fn next_step() -> Text {
+  level = @first_unsound else return if shaker.is_shaking { "" } else { " Give it a shake." }
+  if bench.findings[bench.level] != :sound { return "" }
+  " Now see to the {wording.place_name(level, bench.sieves.size)}."
+}
+
+view Failure(level: Size) {
+  shake = shaker.shake else return
+
+  <div>
+    <p class="problem">{wording.describe_failure(shake.batch, level, bench.findings[level])}</p>
+    <small>"The order isn't filled. A sieve is judged on all its holes."</small>
+  </div>
+}
+
+view Success() {
+  live used_mm = bench.job.used_mm()
+  live best_mm = rating.limit_mm(bench.order, rating.max_stars)
+
+  <span class="award"><Stars count={rating.stars_for(bench.order, @used_mm)}/></span>
+  <div>
+    <p class="sound">"Order filled with {@used_mm} mm of wire."</p>
+    <small>
+      if @used_mm > @best_mm {
+        "It can be done with {@used_mm - @best_mm} mm less."
+      } else if @used_mm == @best_mm {
+        "That matches the best weave known."
+      } else {
+        "That beats the best weave known!"
+      }
+    </small>
+  </div>
+  if next_unfilled() is some(number) {
+    <button on.click={bench.open_order(number)}>
+      "Next order"<Icon name={icons.arrow_right}/>
+    </button>
+  } else {
+    <p class="farewell">"Every order is filled. Thank you!"</p>
+  }
+}
+
+fn next_unfilled() -> Size? {
+  numbers = List.filled_by(orders.size - 1, i => Size((bench.order_number + 1 + i) % orders.size))
+  numbers.first_where(number => bench.stars_earned(orders[number]) == 0)
 }

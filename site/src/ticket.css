@@ -29,6 +29,22 @@ li { margin: 0 }
 .ticket small { display: block; color: #5b4730 }
 .swatch { flex: none; width: 2.75rem; height: 2.75rem; filter: drop-shadow(1px 2px 1.5px #0005) }
 
+.stamp {
+  width: fit-content;
+  margin: 0.8rem 0 0 auto;
+  padding: 0.1rem 0.6rem;
+  border: 3px double;
+  border-radius: 5px;
+  color: #17654a;
+  font-size: 0.85rem;
+  font-weight: 700;
+  letter-spacing: 0.06em;
+  rotate: -4deg;
+  animation: stamp 0.25s ease-in;
+}
+
+@keyframes stamp { from { scale: 2; opacity: 0 } }
+
 .spool { display: grid; gap: 0.5rem }
 .left { margin: 0; color: var(--muted-foreground) }
 .left b { font: 600 1.6rem var(--font-heading); color: var(--foreground) }

@@ -25,6 +25,9 @@ pub view Ticket(order: Order) {
         </li>
       }
     </ul>
+    if bench.logbook.entry(order.id).best_mm is some(best_mm) {
+      <p class="stamp">"Filled with {best_mm} mm"</p>
+    }
   </article>
 }
 

@@ -1,4 +1,5 @@
 // What the page says about a sieve.
+import ./batch { Batch }
 import ./geometry { Width }
 import ./order { Lot }
 import ./sieve { Finding, Sieve }
@@ -19,8 +20,20 @@ pub fn describe(finding: Finding, kept: Lot, dropped: Lot) -> Text {
   }
 }
 
+// What a finished shake showed about a sieve that isn't sound.
+pub fn describe_failure(batch: Batch, level: Size, finding: Finding) -> Text {
+  place = place_name(level, batch.sieves.size)
+  kept = batch.lots[level].glass.name
+  escaped = batch.escaped(level)
+  match finding {
+    :leaks(_) if escaped > 0 => "{escaped.with_noun("{kept} bead")} fell through the {place}."
+    :leaks(count) => "A lucky shake, but {count.with_noun("hole")} in the {place} would still leak."
+    else => "The {place} is too tight for the {batch.lots[level + 1].glass.name} to fall."
+  }
+}
+
 pub fn measurements(sieve: Sieve) -> Text {
-  widest = sieve.holes.values().map(circle => circle.width).max() else return "There are no holes."
+  widest = sieve.holes.values().map(circle => circle.width).max() else return "No holes"
   "{sieve.holes.size.with_noun("hole")}, the widest {mm(widest)} mm"
 }
 

@@ -1,0 +1,87 @@
+import json
+import test_tabs { BrowserTab, css, open_tab, role, wait }
+import ./logbook { Logbook }
+import ./playing { choose_order, shake_out, status, string_through, tally_rows }
+
+with test_tabs
+
+fn detail(tab: BrowserTab) -> Text { tab.texts(css(".status-line small")).join(" ") }
+
+fn stars(tab: BrowserTab, within: Str) -> Text? {
+  tab.attribute(css("{within} .stars"), "aria-label")
+}
+
+test "a sound sieve fills the order when its shake ends, and earns stars that last" {
+  tab = open_tab("/")
+  tab.set_frame_rate(10)
+  string_through(tab, [1, 4, 3, 6, 5, 2])
+  expect detail(tab) == "8 holes, the widest 33.3 mm. Give it a shake."
+  tab.click("Shake")
+  wait(1s)
+  expect tab.count(css(".stamp")) == 0
+  wait(9s)
+  expect status(tab) == "Order filled with 400 mm of wire."
+  expect detail(tab) == "It can be done with 39 mm less." and stars(tab, ".award") == "2 stars"
+  tab.click("Next order")
+  tab.reload()
+  expect tab.texts(css("h2")) == ["Floats for the ferry"] and stars(tab, "nav .filled") == "2 stars"
+}
+
+test "the best record stands when the order is filled again with more wire" {
+  tab = open_tab("/")
+  string_through(tab, [1, 3, 5, 1, 4])
+  shake_out(tab)
+  expect detail(tab) == "That matches the best weave known."
+  string_through(tab, [2])
+  shake_out(tab)
+  expect stars(tab, ".award") == "1 star" and stars(tab, "nav .filled") == "3 stars"
+  expect tab.texts(css(".stamp")) == ["Filled with 361 mm"]
+}
+
+test "a lucky shake doesn't fill the order" {
+  set_time_limit(120s)
+  tab = open_tab("/")
+  string_through(tab, [1, 3, 5, 1])
+  for _ in 0..40 {
+    shake_out(tab)
+    if tally_rows(tab)[0] == "3 0 3" { break }
+  }
+
+  expect tally_rows(tab) == ["3 0 3", "0 9 9"]
+  expect status(tab) == "A lucky shake, but 1 hole in the sieve would still leak."
+  expect tab.count(css(".gauge.leak")) == 1 and tab.count(css(".stamp, nav .filled")) == 0
+
+  // Mending the leak isn't enough either, until the new sieve has been shaken.
+  string_through(tab, [4])
+  expect detail(tab).ends_with("Give it a shake.") and tab.count(css(".stamp")) == 0
+}
+
+test "a stack isn't done until both of its sieves are" {
+  tab = open_tab("/")
+  choose_order(tab, 7)
+  string_through(tab, [8, 5, 1, 4])
+  expect detail(tab).ends_with("Now see to the lower sieve.")
+  shake_out(tab)
+  expect status(tab) == "4 jade beads fell through the lower sieve."
+    and tab.count(css(".stamp")) == 0
+}
+
+test "a sieve that's too tight holds everything, and doesn't fill the order" {
+  tab = open_tab("/")
+  choose_order(tab, 5)
+  string_through(tab, [8, 7, 4, 9, 6, 5, 10, 3, 1])
+  expect status(tab) == "Too tight: no hole lets the 25 mm aqua through."
+  shake_out(tab)
+  expect status(tab) == "The sieve is too tight for the aqua to fall."
+  expect tally_rows(tab) == ["4 0 4", "4 0 4"] and tab.count(css(".stamp")) == 0
+}
+
+test "the last order to be filled ends the game" {
+  var logbook = Logbook {}
+  for order in orders[1..] { logbook.record_filled(order.id, order.spool_mm) }
+  tab = open_tab("/")
+  tab.store(:local, "logbook", json.encode(logbook))
+  string_through(tab, [1, 3, 5, 1, 4])
+  shake_out(tab)
+  expect tab.is_visible("Every order is filled. Thank you!") and not tab.is_visible("Next order")
+}
