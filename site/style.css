@@ -12,6 +12,7 @@
   --wood-dark: #5d3d1e;
   --copper: #e58a48;
   --gold: #ffce5c;
+  --chalk: #b9d8ff;
   --leak: #ff8573;
   --pass: #7fdcbb;
   --block: #8fa3b0;

@@ -1,7 +1,10 @@
+import icons { Icon }
 import widgets/shortcuts
 import widgets/tooltips
 import ./bead_picture { GlassColors }
 import ./bench
+import ./help { Help }
+import ./hints { ChalkNote }
 import ./hoop_view { HoopInHand }
 import ./pickers { OrderPicker, SievePicker }
 import ./stand { Stand }
@@ -12,6 +15,7 @@ import ./toolbar { Toolbar }
 
 view Page() {
   var listener = shortcuts.Listener()
+  var is_helping = false
 
   <div
     class="workshop dark"
@@ -23,11 +27,22 @@ view Page() {
     <header>
       <h1>"String the Bead Sieve"</h1>
       <OrderPicker/>
+      <div class="extras">
+        <button
+          class="ghost icon"
+          aria-label="How to play"
+          data-tip="How to play"
+          on.click={@is_helping = true}
+        >
+          <Icon name={icons.circle_question_mark}/>
+        </button>
+      </div>
     </header>
     <main>
       <div class="brief">
         <Ticket order={bench.order}/>
         <Spool/>
+        <ChalkNote/>
       </div>
       <section class="work" class.stacked={bench.order.hoops.size > 1} aria-label="Workbench">
         <SievePicker><HoopInHand/></SievePicker>
@@ -39,6 +54,7 @@ view Page() {
         <Tally/>
       </section>
     </main>
+    if @is_helping { <Help on.close={@is_helping = false}/> }
     <tooltips.Tooltips/>
   </div>
 }

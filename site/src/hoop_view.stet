@@ -3,6 +3,7 @@ import widgets/list_keys
 import ./beads_from_above { BeadsFromAbove }
 import ./bench
 import ./hand
+import ./hints { ChalkLines }
 import ./hoop { length_mm }
 import ./invitation { Invitation }
 import ./shaker
@@ -43,6 +44,7 @@ pub view HoopInHand() {
           only_leaks={shaker.shake is not none}
         />
       }
+      if shaker.shake is none { <ChalkLines/> }
       if bench.strand.loose_end() is some(end) { <NextStretch end={end}/> }
       for notch, angle in bench.strand.hoop.angles key notch {
         <Notch notch={notch} angle={angle}/>

@@ -2,6 +2,7 @@
 import icons { Icon }
 import widgets/shortcuts { Command, Keys }
 import ./bench
+import ./hints
 import ./shaker
 
 pub table Tool | label: Str  | keys: Keys    | tip: Str {
@@ -10,7 +11,8 @@ pub table Tool | label: Str  | keys: Keys    | tip: Str {
   unpick       | "Unpick"    | "backspace"   | "Wind the last stretch back on the spool"
   swap_ends    | "Other end" | "e"           | "Carry on from the wire's other end"
   clear        | "Clear"     | "c"           | "Take all the wire off this hoop"
-  shake        | "Shake"     | "s"           | "Tip the batch in and shake it"
+  hint | "Hint" | "h" | "Chalk in the best weave, a stretch at a time"
+  shake | "Shake"     | "s"           | "Tip the batch in and shake it"
 }
 
 pub const commands: List<Command<Tool>> =
@@ -22,7 +24,7 @@ fn can_use(tool: Tool) -> Bool {
     :redo => bench.history.can_redo()
     :unpick | :clear => not bench.strand.notches.is_empty()
     :swap_ends => bench.strand.notches.size > 1
-    :shake => true
+    :hint | :shake => true
   }
 }
 
@@ -34,6 +36,7 @@ pub fn use_tool(tool: Tool) {
     :unpick => bench.unpick()
     :swap_ends => bench.swap_ends()
     :clear => bench.clear()
+    :hint => hints.show_more()
     :shake => if shaker.is_shaking { shaker.skip_to_end() } else { shaker.start() }
   }
 }
@@ -45,6 +48,7 @@ pub view Toolbar() {
     <ToolButton tool={:unpick}><Icon name={icons.scissors}/></ToolButton>
     <ToolButton tool={:swap_ends}><Icon name={icons.arrow_left_right}/></ToolButton>
     <ToolButton tool={:clear}><Icon name={icons.eraser}/></ToolButton>
+    <ToolButton tool={:hint}><Icon name={icons.lightbulb}/></ToolButton>
     <button
       class="primary shake"
       class.ready={bench.is_sound and shaker.shake is none}
@@ -67,6 +71,6 @@ view ToolButton(tool: Tool, children: view()) {
     on.click={use_tool(tool)}
   >
     children()
-    {tool.label}
+    if tool == :hint and hints.is_all_shown { "Hide" } else { {tool.label} }
   </button>
 }

@@ -1,0 +1,28 @@
+import test_tabs { css, open_tab }
+import ./playing { choose_order, shake_out, string_through, wire_count }
+
+with test_tabs
+
+test "hints spell out a weave that earns three stars, and use no wire" {
+  tab = open_tab("/")
+  tab.click("Hint")
+  expect tab.texts(css(".chalk-note")) == ["The best weave starts 1 → 3…"]
+  expect tab.attribute(css(".chalk"), "d") == "M 0 -50 L 43.3 25" and wire_count(tab) == 0
+  for _ in 0..3 { tab.press("h") }
+  expect tab.texts(css(".chalk-note")) == ["The best weave goes 1 → 3 → 5 → 1 → 4."]
+  tab.click("Hide")
+  expect tab.count(css(".chalk")) == 0
+
+  string_through(tab, [1, 3, 5, 1, 4])
+  shake_out(tab)
+  expect tab.attribute(css(".award .stars"), "aria-label") == "3 stars"
+}
+
+test "a hint for one hoop gives nothing away about the next" {
+  tab = open_tab("/")
+  choose_order(tab, 10)
+  for _ in 0..6 { tab.click("Hint") }
+  expect tab.count(css(".chalk")) == 6
+  choose_order(tab, 1)
+  expect tab.count(css(".chalk")) == 0
+}
