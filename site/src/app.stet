@@ -7,6 +7,7 @@ import ./help { Help }
 import ./hints { ChalkNote }
 import ./hoop_view { HoopInHand }
 import ./pickers { OrderPicker, SievePicker }
+import ./sound { SoundSwitch }
 import ./stand { Stand }
 import ./status_line { StatusLine }
 import ./tally { Tally }
@@ -28,6 +29,7 @@ view Page() {
       <h1>"String the Bead Sieve"</h1>
       <OrderPicker/>
       <div class="extras">
+        <SoundSwitch/>
         <button
           class="ghost icon"
           aria-label="How to play"

@@ -12,3 +12,11 @@ test "the help opens and closes, and its keys don't reach the hoop behind it" {
   tab.click("Back to the bench")
   expect tab.count(role(:dialog)) == 0 and wire_count(tab) == 1
 }
+
+test "the sound stays off once it has been turned off" {
+  tab = open_tab("/")
+  expect tab.attribute("Sound", "aria-pressed") == "true"
+  tab.click("Sound")
+  tab.reload()
+  expect tab.attribute("Sound", "aria-pressed") == "false"
+}

@@ -1,12 +1,14 @@
 // The state of the workbench: which order and hoop are in hand, and how they're strung.
 import storage
 import extra/undo { History }
+import ./hoop { length_mm }
 import ./job { Job }
 import ./logbook { Logbook }
 import ./order { Order }
 import ./order_book { orders }
 import ./rating
 import ./sieve { Sieve, judge_stack }
+import ./sound
 import ./strand { Refusal, Strand }
 
 // The weaves are kept only here, so every tab shows the same ones.
@@ -49,11 +51,13 @@ pub fn pick_up(level: Int) {
 // Going back to the notch that the wire has just come from unpicks that stretch.
 pub fn tie(notch: Int) {
   if @strand.loose_end() == notch { return }
-  if @strand.previous_notch() == notch {
-    unpick()
-  } else {
-    restring(@strand.tied_to(notch)) catch refusal { @refusal = refusal }
+  if @strand.previous_notch() == notch { return unpick() }
+  restring(@strand.tied_to(notch)) catch refusal {
+    @refusal = refusal
+    return
   }
+
+  if @strand.wires().last() is some(wire) { sound.pluck(length_mm(wire)) }
 }
 
 pub fn unpick() { rework(@strand.unpicked()) }
@@ -97,6 +101,7 @@ pub fn deliver() {
   id = @order.id
   used_mm = @job.used_mm()
   @saved.change(it => it.record_filled(id, used_mm))
+  sound.chime()
 }
 
 pub fn stars_earned(order: Order) -> Int {

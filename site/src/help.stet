@@ -13,7 +13,9 @@ pub view Help(on.close) {
     <p>"Each hole shows the largest circle that fits through it, in millimeters."</p>
     <ul>
       <li class="leak">"A dashed red circle would leak a bead that you have to keep."</li>
-      <li class="pass">"A green one lets only the smaller beads through. You need at least one."</li>
+      <li class="pass">
+        "A green one lets only the smaller beads through. You need at least one."
+      </li>
       <li class="block">"A gray one holds back both sizes, which does no harm."</li>
     </ul>
     <p>

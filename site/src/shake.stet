@@ -16,6 +16,7 @@ const settling_seconds = 1.1
 const climbing_after_seconds = 5.0
 
 const swirls_a_second = 2.6
+const clinking_speed = 35.0
 
 // A bead this near the middle of a hole that's wide enough is steered into it by the wires.
 const funnel_mm = 1.5
@@ -24,6 +25,8 @@ pub type Shake {
   pub readonly batch: Batch,
   // There's one for each of the batch's beads, in the same order.
   pub readonly bodies: List<Body>,
+  // How many times two beads have met hard enough to be heard.
+  pub readonly clinks: Int = 0,
   rng: Rng,
   seconds: F64 = 0.0,
   unspent_seconds: F64 = 0.0,
@@ -65,7 +68,7 @@ fn Shake.tick(edit self) {
 
   for i in 0..@bodies.size {
     for j in 0..i {
-      if @can_touch(i, j) { body.bump(edit @bodies, i, j) }
+      if @can_touch(i, j) and body.bump(edit @bodies, i, j) > clinking_speed { @clinks += 1 }
     }
   }
 

@@ -4,6 +4,7 @@ import ./bench
 import ./body { Body }
 import ./order { Glass }
 import ./shake { Shake }
+import ./sound
 import ./vector { Vector }
 
 // What a picture needs to know about a bead. Its number is its place in the batch.
@@ -48,10 +49,16 @@ task play {
     now = await Window.next_frame()
 
     // A hidden tab gets no frames, so a long gap counts as a short one.
-    if edit @shake is some(shake) { shake.advance(min(now - last_frame, 100.0) / 1000.0) }
+    advance(min(now - last_frame, 100.0) / 1000.0)
     last_frame = now
-    if @is_over { bench.deliver() }
   }
+}
+
+fn advance(seconds: F64) {
+  clinks_before = @shake?.clinks
+  if edit @shake is some(shake) { shake.advance(seconds) }
+  if @shake?.clinks != clinks_before { sound.clink() }
+  if @is_over { bench.deliver() }
 }
 
 // A shake says nothing about a sieve that has since been changed, so the beads go back in the tray.

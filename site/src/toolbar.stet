@@ -11,8 +11,8 @@ pub table Tool | label: Str  | keys: Keys    | tip: Str {
   unpick       | "Unpick"    | "backspace"   | "Wind the last stretch back on the spool"
   swap_ends    | "Other end" | "e"           | "Carry on from the wire's other end"
   clear        | "Clear"     | "c"           | "Take all the wire off this hoop"
-  hint | "Hint" | "h" | "Chalk in the best weave, a stretch at a time"
-  shake | "Shake"     | "s"           | "Tip the batch in and shake it"
+  hint         | "Hint"      | "h"           | "Chalk in the best weave, a stretch at a time"
+  shake        | "Shake"     | "s"           | "Tip the batch in and shake it"
 }
 
 pub const commands: List<Command<Tool>> =
