@@ -21,10 +21,10 @@ task follow_hoop {
 
 pub view ChalkLines() {
   for i in 1..@notches_shown.size {
-    <path
-      class="chalk"
-      d={path_of(bench.strand.hoop.wire(@notches_shown[i - 1], @notches_shown[i]))}
-    />
+    (from, to) = (@notches_shown[i - 1], @notches_shown[i])
+    if not bench.strand.joins(from, to) {
+      <path class="chalk" d={path_of(bench.strand.hoop.wire(from, to))}/>
+    }
   }
 }
 

@@ -10,10 +10,12 @@ test "hints spell out a weave that earns three stars, and use no wire" {
   expect tab.attribute(css(".chalk"), "d") == "M 0 -50 L 43.3 25" and wire_count(tab) == 0
   for _ in 0..3 { tab.press("h") }
   expect tab.texts(css(".chalk-note")) == ["The best weave goes 1 → 3 → 5 → 1 → 4."]
+  string_through(tab, [1, 3])
+  expect tab.count(css(".chalk")) == 3
   tab.click("Hide")
   expect tab.count(css(".chalk")) == 0
 
-  string_through(tab, [1, 3, 5, 1, 4])
+  string_through(tab, [5, 1, 4])
   shake_out(tab)
   expect tab.attribute(css(".award .stars"), "aria-label") == "3 stars"
 }

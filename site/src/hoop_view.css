@@ -31,3 +31,7 @@
 .proposal text { fill: var(--cloth); font-size: 3px; font-weight: 700; text-anchor: middle; dominant-baseline: central }
 
 @keyframes beckon { from { opacity: 0.1 } }
+
+@media (max-width: 44rem) {
+  .notch text { font-size: 3.8px }
+}

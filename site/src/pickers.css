@@ -1,15 +1,16 @@
 /* The orders hang in a row, like beads on a wire. */
 nav {
   display: flex;
-  background: linear-gradient(var(--copper), var(--copper)) 0 1.2rem / 100% 1.5px no-repeat;
+  width: min(29rem, 100%);
+  background: linear-gradient(var(--copper), var(--copper)) 0 calc(0.2rem + min(1rem, 4vw)) / 100% 1.5px no-repeat;
 }
 
-button { display: grid; justify-items: center; width: 2.9rem; padding: 0.25rem 0 0; border-radius: 0.5rem }
+button { display: grid; justify-items: center; justify-content: center; flex: 1; min-width: 0; padding: 0.25rem 0 0; border-radius: 0.5rem }
 
 .bead {
   display: grid;
   place-items: center;
-  width: 2rem;
+  width: min(2rem, 8vw);
   aspect-ratio: 1;
   border: 1.5px solid var(--glass);
   border-radius: 50%;

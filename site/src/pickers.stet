@@ -15,6 +15,7 @@ pub view OrderPicker() {
         class.filled={stars > 0}
         aria-description={stars.with_noun("star")}
         aria-label="Order {number + 1}: {order.title}"
+        data-tip={order.title}
         aria-current={number == bench.order_number}
         on.click={bench.open_order(number)}
       >

@@ -11,6 +11,7 @@
 .gauge { pointer-events: none; animation: appear 0.35s ease-out }
 .gauge circle { fill: none; stroke: var(--tone); stroke-width: 0.22; stroke-opacity: 0.6 }
 .gauge.leak circle { stroke-width: 0.45; stroke-opacity: 1; stroke-dasharray: 1.6 1.1 }
+.gauge.over-beads circle { fill: #2a1416a6 }
 .gauge text { fill: var(--tone); text-anchor: middle; dominant-baseline: central }
 .gauge.leak text { font-weight: 700 }
 .gauge .flag { text-transform: uppercase; letter-spacing: 0.12em }

@@ -39,10 +39,14 @@ pub view Gauges(sieve: Sieve, kept: Lot, dropped: Lot, only_leaks: Bool) {
     effect = effect_of(circle, kept, dropped)
     if only_leaks and effect != :leak { continue }
     radius = radius_mm(circle.width)
-    <g class="gauge {effect.name}" transform="translate({Vector.at(circle.center).svg()})">
+    <g
+      class="gauge {effect.name}"
+      class.over-beads={only_leaks}
+      transform="translate({Vector.at(circle.center).svg()})"
+    >
       <circle r={radius}/>
       if circle.width >= narrowest_labeled {
-        size = (1.6 + radius * 0.13).clamp(2.2, 4.6)
+        size = (2.2 + radius * 0.14).clamp(2.6, 5.0)
         <text class="width" font-size={size}>{wording.mm(circle.width)}</text>
         if effect == :leak {
           <text class="flag" font-size={size * 0.66} y={size * 1.05}>"leaks"</text>

@@ -13,7 +13,7 @@ small { font-size: 0.9rem; color: var(--muted-foreground) }
 .problem { color: var(--leak) }
 .sound { color: var(--pass) }
 .farewell { font: italic 1.1rem var(--font-heading); color: var(--gold) }
-button { border-color: var(--gold); background: none; color: var(--gold) }
+button { background: var(--gold); color: #2b1d05; font-weight: 600 }
 
 .award { font-size: 2rem; line-height: 1; animation: award 0.5s cubic-bezier(0.3, 1.8, 0.5, 1) }
 

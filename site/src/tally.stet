@@ -36,6 +36,7 @@ pub view Tally() {
 // The column for a level has that level's number as its field.
 fn columns(sieve_count: Int) -> List<data_table.Column> {
   headings = if sieve_count == 1 { "Held Fallen" } else { "Top Lower Dish" }
+  width = if sieve_count == 1 { 64 } else { 48 }
   var all = [data_table.column("beads", "Beads", sortable: false, width: 76)].list()
   for level, heading in headings.words().list() {
     all.push(
@@ -43,14 +44,14 @@ fn columns(sieve_count: Int) -> List<data_table.Column> {
         "{level}",
         heading,
         sortable: false,
-        width: 48,
+        width: width,
         numeric: true,
         has_data: false,
       )
     )
   }
 
-  all.push(data_table.column("batch", "Batch", sortable: false, width: 48, numeric: true))
+  all.push(data_table.column("batch", "Batch", sortable: false, width: width, numeric: true))
   all
 }
 

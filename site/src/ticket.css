@@ -27,6 +27,7 @@ li { margin: 0 }
 .ticket ul { padding-top: 0.9rem; border-top: 1px dashed #b49c72 }
 .ticket li { display: flex; align-items: center; gap: 0.75rem }
 .ticket small { display: block; color: #5b4730 }
+.width { white-space: nowrap }
 .swatch { flex: none; width: 2.75rem; height: 2.75rem; filter: drop-shadow(1px 2px 1.5px #0005) }
 
 .stamp {
@@ -69,3 +70,23 @@ li { margin: 0 }
 
 .stars { color: #ffffff30; white-space: nowrap }
 .stars .earned { color: var(--gold) }
+
+/* On a phone the order is kept short, so that the hoop is in view under it. */
+@media (max-width: 44rem) {
+  .ticket { padding: 0.6rem 0.75rem; rotate: none }
+  .ticket::before { content: none }
+  h2 { font-size: 1.15rem }
+  .note { margin: 0.1rem 0 0.35rem; font-size: 0.9rem; line-height: 1.2 }
+  .ticket ul { grid-auto-flow: column; gap: 0.4rem; padding-top: 0.4rem; font-size: 0.75rem; line-height: 1.2 }
+  .ticket li { gap: 0.3rem }
+  .ticket small { font-size: inherit }
+  .swatch { width: 1.5rem; height: 1.5rem }
+  .stamp { position: absolute; inset: -0.3rem 0.3rem auto auto; margin: 0; background: #f8efdc; font-size: 0.65rem }
+
+  .spool { grid-template-columns: 1fr auto; gap: 0.1rem 0.75rem; align-items: center }
+  .left { font-size: 0.8rem }
+  .left b { font-size: 1.15rem }
+  .reel { padding-block: 0.15rem }
+  .coil { height: 0.8rem }
+  .targets { grid-area: 1 / 2 / 3; font-size: 0.8rem }
+}

@@ -19,7 +19,10 @@ pub view Ticket(order: Order) {
             scale={F64(lot.width) / F64(order.lots[0].width)}
           />
           <div>
-            <b>"{lot.count} {lot.glass.name}, {wording.mm(lot.width)} mm"</b>
+            <b>
+              "{lot.count} {lot.glass.name}, "
+              <span class="width">"{wording.mm(lot.width)} mm"</span>
+            </b>
             <small>"{verb} the {wording.place_name(level, order.hoops.size)}"</small>
           </div>
         </li>

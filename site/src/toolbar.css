@@ -20,3 +20,9 @@
   4%, 12%, 20% { rotate: -3deg }
   8%, 16% { rotate: 3deg }
 }
+
+@media (max-width: 44rem) {
+  .toolbar { flex-wrap: nowrap; gap: 0 }
+  .tool { flex: auto; min-width: 0; padding-inline: 0; font-size: 0.72rem }
+  .shake { flex: none; flex-direction: column; gap: 0; min-width: 4.5rem; margin: 0; padding: 0; font-size: 0.9rem }
+}
