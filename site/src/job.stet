@@ -1,4 +1,5 @@
 // An order as far as it has been strung. All its hoops share one spool.
+import ./hoop { length_mm }
 import ./order { Order }
 import ./strand { Refusal, Strand }
 
@@ -28,6 +29,17 @@ pub fn Job.restore(take order: Order, weaves: [List<Int>]) -> Job {
 pub fn Job.weaves(self) -> List<List<Int>> { @strands.map(strand => strand.notches) }
 pub fn Job.used_mm(self) -> Int { total_mm(@strands) }
 pub fn Job.left_mm(self) -> Int { @order.spool_mm - @used_mm() }
+
+// Whether what's left on the spool could make any new stretch on this hoop, from either end.
+pub fn Job.can_extend(self, level: Int) -> Bool {
+  strand = @strands[level]
+  ends = [strand.notches.first(), strand.notches.last()].filter_map(end => end)
+  ends.is_empty() or ends.any(end => strand.hoop.angles.size.any_below(notch => {
+    notch != end
+      and not strand.joins(end, notch)
+      and length_mm(strand.hoop.wire(end, notch)) <= @left_mm()
+  }))
+}
 
 pub fn Job.tie(edit self, level: Int, notch: Int) {
   claim if fails { identical(self, old self) }

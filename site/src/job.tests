@@ -46,3 +46,12 @@ test "whatever was saved, restoring it twice changes nothing" (saved: List<List<
   job = strung(400, saved.map(weave => weave.map(notch => Int(notch))))
   expect job.left_mm() >= 0 and strung(400, job.weaves()) == job
 }
+
+test "a wire can be extended while either of its ends can afford a new stretch" {
+  expect strung(0, []).can_extend(0)
+  expect strung(150, [[0, 3]]).can_extend(0) and not strung(149, [[0, 3]]).can_extend(0)
+
+  // Both of the loose end's neighbors are taken, but one of the anchor's is free.
+  expect strung(324, [[0, 2, 3, 1, 2]]).left_mm() == 50
+  expect strung(324, [[0, 2, 3, 1, 2]]).can_extend(0)
+}

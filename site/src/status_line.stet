@@ -42,8 +42,12 @@ view Progress() {
 
 fn next_step() -> Text {
   level = @first_unsound else return if shaker.is_shaking { "" } else { " Give it a shake." }
-  if bench.findings[bench.level] != :sound { return "" }
-  " Now see to the {wording.place_name(level, bench.sieves.size)}."
+  match bench.findings[bench.level] {
+    :sound => " Now see to the {wording.place_name(level, bench.sieves.size)}."
+    :leaks(_) if bench.job.can_extend(bench.level) => ""
+    :leaks(_) => " The wire can go no further, so unpick some."
+    :too_tight => " Unpick some wire."
+  }
 }
 
 view Failure(level: Size) {

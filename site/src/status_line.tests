@@ -85,3 +85,26 @@ test "the last order to be filled ends the game" {
   shake_out(tab)
   expect tab.is_visible("Every order is filled. Thank you!") and not tab.is_visible("Next order")
 }
+
+test "the player is told when the wire has run out with a leak still open" {
+  tab = open_tab("/")
+  string_through(tab, [1, 2, 3, 4, 5, 6, 1, 3])
+  expect not detail(tab).contains("unpick")
+  string_through(tab, [5])
+  expect detail(tab).ends_with("The wire can go no further, so unpick some.")
+}
+
+test "a big weave is measured and shaken out" {
+  set_time_limit(120s)
+  tab = open_tab("/")
+  choose_order(tab, 10)
+  string_through(tab, [11, 7, 6, 1, 7, 12, 9, 5, 2])
+  tab.click(role(:tab, "Lower sieve"))
+  string_through(tab, [6, 3, 1, 10, 7, 2, 6, 1, 8, 12, 9, 7, 4, 1, 7, 12])
+  expect detail(tab) == "34 holes, the widest 13.8 mm. Give it a shake."
+  tab.click("Shake")
+  wait(1s)
+  tab.click("Skip")
+  expect tally_rows(tab) == ["6 0 0 6", "0 10 0 10", "0 0 18 18"]
+  expect status(tab) == "Order filled with 1837 mm of wire."
+}
