@@ -25,9 +25,22 @@ pub var history = History<List<List<Int>>>.new()
 pub live logbook = @saved.value
 pub live order = orders[@order_number]
 pub live job = Job.restore(@order, @logbook.entry(@order.id).weaves)
-pub live sieves = @job.strands.map(strand => Sieve(strand.wires()))
+
+pub live sieves: List<Sieve> = if @job.strands.size == 1 {
+  [@top_sieve]
+} else {
+  [@top_sieve, @lower_sieve]
+}
+
 pub live findings = judge_stack(@sieves, @order.lots)
 pub live is_sound = @findings.all(finding => finding == :sound)
+
+// A survey takes a moment, so these are kept apart, and only the sieve that changed is measured
+// again.
+live top_wires = @job.strands[0].wires()
+live lower_wires = @job.strands.get(1)?.wires() else []
+live top_sieve = Sieve(@top_wires)
+live lower_sieve = Sieve(@lower_wires)
 
 pub live strand = @job.strands[@level]
 pub live sieve = @sieves[@level]

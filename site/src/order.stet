@@ -31,4 +31,4 @@ pub data Order {
   spool_mm: Size,
   // The notches of the shortest weave that's known for each hoop.
   best_weaves: List<List<Int>>,
-} where lots.size == hoops.size + 1 and best_weaves.size == hoops.size
+} where 1 <= hoops.size <= 2 and lots.size == hoops.size + 1 and best_weaves.size == hoops.size
