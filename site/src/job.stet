@@ -48,6 +48,8 @@ pub fn Job.tie(edit self, level: Int, notch: Int) {
 }
 
 pub fn Job.restring(edit self, level: Int, take strand: Strand) {
+  spec needed_mm = old (total_mm(@strands) - @strands[level].used_mm() + strand.used_mm())
+  claim succeeds == (needed_mm <= @order.spool_mm)
   claim if fails { identical(self, old self) } else { @strands[level] == old strand }
   claim every other, kept in old @strands { other == level or @strands[other] == kept }
 
