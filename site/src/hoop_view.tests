@@ -21,6 +21,7 @@ test "each hole shows its largest circle, and those that would leak are flagged"
   expect tab.texts(css(".gauge.leak .width")) == ["75"]
   expect tab.texts(css(".gauge.pass .width")) == ["25"]
   expect tab.attribute(css(".gauge.leak circle"), "r") == "37.5"
+  expect tab.attribute(css(".gauge.leak"), "transform") == "translate(0 12.5)"
   expect tab.count(css(".flag")) == 1 and tab.count(css(".hole.leak")) == 1
   expect tab.is_visible("2 holes, the widest 75 mm.")
 }

@@ -42,6 +42,10 @@ test "a stack separates three sizes" {
   expect tab.texts(css(".tally th")) == ["Beads", "Top", "Lower", "Dish", "Batch"]
   expect tally_rows(tab) == ["2 0 0 2", "0 4 0 4", "0 0 12 12"]
   expect tab.count(css(".hoop .held .bead")) == 4 and tab.count(css(".astray")) == 0
+  for level, (glass, count) in [("amber", 2), ("jade", 4), ("pearl", 12)] {
+    expect tab.count(css(".stand [data-level='{level}'] circle[fill='url(#glass-{glass})']"))
+      == count
+  }
 }
 
 test "changing the wire or the order in mid-shake puts the beads back in the tray" {
@@ -72,4 +76,14 @@ test "every column of the tally is in view" {
   column = tab.bounding_box(css(".sorting"))
   last = tab.bounding_box(css(".tally th", text: "Batch"))
   expect last.x + last.width <= column.x + column.width + 1.0
+}
+
+test "the side view draws each sieve with its own wire" {
+  tab = open_tab("/")
+  choose_order(tab, 7)
+  string_through(tab, [3, 7])
+  tab.click(role(:tab, "Lower sieve"))
+  string_through(tab, [1, 4])
+  expect tab.attribute(css("[transform='translate(0 52)'] .mesh path"), "d") == "M 50 0 L -50 0"
+  expect tab.attribute(css("[transform='translate(0 104)'] .mesh path"), "d") == "M 0 -50 L 43.3 25"
 }
