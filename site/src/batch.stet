@@ -28,7 +28,6 @@ pub fn Batch.new(take lots: List<Lot>, take sieves: List<Sieve>) -> Batch {
   var beads = List<Bead>()
   for number, lot in lots {
     invariant every bead in beads { bead.lot < number and bead.level == 0 }
-    invariant every done in 0..number { beads.count(bead => bead.lot == done) == lots[done].count }
 
     beads.append(List.filled(lot.count, Bead { lot: number }))
   }

@@ -69,6 +69,7 @@ pub proof fn no_wire_cuts_a_circle_that_clears_it(
   spec reach = circle.radius() * parts
   claim x * x + y * y >= reach * reach
 
+  // Measured square to the wire, every part of it is equally far from the center.
   prove dy * x - dx * y == wire.offset(circle.center) * parts
   inequalities.stretch(wire.offset(circle.center), circle.radius(), wire.squared_length(), parts)
   inequalities.no_shorter_than_its_shadow(x, y, dy, -dx, reach)

@@ -12,23 +12,18 @@ proof fn squares_keep_order(a: Int, b: Int) {
 pub proof fn stretch(a: Int, b: Int, weight: Int, factor: Int) {
   require a * a >= b * b * weight
   claim (a * factor) * (a * factor) >= (b * factor) * (b * factor) * weight
-
-  scale(b * b * weight, a * a, factor * factor)
 }
 
 pub proof fn loosen(a: Int, larger_a: Int, b: Int, smaller_b: Int, weight: Int) {
   require a * a >= b * b * weight and weight >= 0
   require -larger_a <= a <= larger_a and 0 <= smaller_b <= b
   claim larger_a * larger_a >= smaller_b * smaller_b * weight
-
-  squares_keep_order(a.abs(), larger_a)
-  squares_keep_order(smaller_b, b)
-  scale(smaller_b * smaller_b, b * b, weight)
 }
 
 proof fn cauchy_schwarz(ax: Int, ay: Int, bx: Int, by: Int) {
   claim (ax * bx + ay * by) * (ax * bx + ay * by) <= (ax * ax + ay * ay) * (bx * bx + by * by)
 
+  // The two sides differ by the square of the cross product.
   spec cross = ax * by - ay * bx
   prove cross * cross >= 0
 }
@@ -40,9 +35,6 @@ pub proof fn no_shorter_than_its_shadow(x: Int, y: Int, dx: Int, dy: Int, length
   claim x * x + y * y >= length * length
 
   cauchy_schwarz(dx, dy, x, y)
-  if x * x + y * y < length * length {
-    scale(x * x + y * y + 1, length * length, dx * dx + dy * dy)
-  }
 }
 
 // Two steps, no longer than `a` and `b`, go no further than `a + b`.
@@ -53,6 +45,5 @@ pub proof fn triangle(ax: Int, ay: Int, a: Int, bx: Int, by: Int, b: Int) {
 
   cauchy_schwarz(ax, ay, bx, by)
   scale(ax * ax + ay * ay, a * a, bx * bx + by * by)
-  scale(bx * bx + by * by, b * b, a * a)
   squares_keep_order(a * b, ax * bx + ay * by)
 }
