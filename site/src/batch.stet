@@ -22,7 +22,7 @@ pub type Batch {
 
 // Tips all the beads onto the top sieve.
 pub fn Batch.new(take lots: List<Lot>, take sieves: List<Sieve>) -> Batch {
-  claim result.lots == old lots
+  claim result.lots == old lots and identical(result.sieves, old sieves)
   claim every bead in result.beads { bead.level == 0 }
 
   var beads = List<Bead>()
