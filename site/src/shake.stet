@@ -124,7 +124,7 @@ fn Shake.width(self, i: Int) -> Width { @batch.lots[@batch.beads[i].lot].width }
 fn Shake.way_out(self, i: Int) -> Vector? {
   bead = @batch.beads[i]
   if bead.lot <= bead.level { return none }
-  openings = @batch.sieves[bead.level].openings(@batch.lots[bead.lot].width)
+  openings = @batch.sieves[bead.level].openings(@width(i))
   openings
     .map(circle => Vector.at(circle.center))
     .min_by(center => (center - @bodies[i].position).length())

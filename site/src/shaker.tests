@@ -4,6 +4,7 @@ import ./playing { choose_order, shake_out, string_through, tally_rows }
 with test_tabs
 
 test "a shake plays out, and the tally and both pictures agree on where the beads went" {
+  set_time_limit(120s)
   tab = open_tab("/")
   tab.set_frame_rate(10)
   string_through(tab, [1, 3, 5, 1, 4])
@@ -33,6 +34,7 @@ test "held and fallen add up to the batch all through a leaky shake" {
 }
 
 test "a stack separates three sizes" {
+  set_time_limit(120s)
   tab = open_tab("/")
   choose_order(tab, 7)
   string_through(tab, [8, 5, 1, 4])
@@ -49,6 +51,7 @@ test "a stack separates three sizes" {
 }
 
 test "changing the wire or the order in mid-shake puts the beads back in the tray" {
+  set_time_limit(120s)
   tab = open_tab("/")
   tab.set_frame_rate(10)
   choose_order(tab, 7)

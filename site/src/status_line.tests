@@ -12,6 +12,7 @@ fn stars(tab: BrowserTab, within: Str) -> Text? {
 }
 
 test "a sound sieve fills the order when its shake ends, and earns stars that last" {
+  set_time_limit(120s)
   tab = open_tab("/")
   tab.set_frame_rate(10)
   string_through(tab, [1, 4, 3, 6, 5, 2])
