@@ -1,5 +1,5 @@
 // Steps and questions that the page tests share.
-import test_tabs { BrowserTab, css }
+import test_tabs { BoundingBox, BrowserTab, css }
 
 // Ties the wire to these notches, by the numbers that the page shows. It uses the keyboard, since a
 // test that points at the hoop has to run in Chromium, which is slower.
@@ -28,3 +28,6 @@ pub fn tally_rows(tab: BrowserTab) -> List<Text> {
   cells = tab.texts(css(".tally tr:has(.size) td"))
   cells.chunks(tab.count(css(".tally th"))).map(row => row[1..].join(" "))
 }
+
+// Where the side view draws each bead.
+pub fn bead_places(tab: BrowserTab) -> List<BoundingBox> { tab.bounding_boxes(css(".stand .bead")) }

@@ -1,7 +1,9 @@
 import json
-import test_tabs { BrowserTab, css, open_tab, role, wait }
+import test_tabs { BrowserTab, css, open_blank_tab, open_tab, role, wait }
 import ./logbook { Logbook }
-import ./playing { choose_order, shake_out, status, string_through, tally_rows }
+import ./playing {
+  bead_places, choose_order, shake_out, status, string_through, tally_rows, wire_left,
+}
 
 with test_tabs
 
@@ -108,4 +110,98 @@ test "a big weave is measured and shaken out" {
   tab.click("Skip")
   expect tally_rows(tab) == ["6 0 0 6", "0 10 0 10", "0 0 18 18"]
   expect status(tab) == "Order filled with 1837 mm of wire."
+}
+
+const too_short = "The wire is 68 mm too short to reach that notch."
+const already_strung = "There's already a wire between those two notches."
+const not_filled = "The order isn't filled. A sieve is judged on all its holes."
+
+// How many beads of this lot the tally shows in the dish.
+fn in_dish(tab: BrowserTab, lot: Int) -> Int {
+  counts = tally_rows(tab)[lot].words().list()
+  counts[counts.size - 2].to_int() else panic("nothing has been shaken")
+}
+
+fn expect_filled_with_448_mm(tab: BrowserTab) {
+  expect status(tab) == "Order filled with 448 mm of wire."
+  expect detail(tab) == "It can be done with 87 mm less." and stars(tab, ".award") == "1 star"
+  expect tab.is_visible("Next order") and wire_left(tab) == "32 mm"
+  expect tally_rows(tab) == ["3 0 3", "0 9 9"]
+}
+
+test "a shake takes away a refusal, and gives its result" {
+  set_time_limit(120s)
+  tab = open_tab("/")
+  tab.set_frame_rate(10)
+  string_through(tab, [1, 3, 5, 1, 4, 2, 5])
+  expect status(tab) == too_short
+  tab.click("Shake")
+  wait(1s)
+  expect status(tab) == "Every hole holds the 34 mm amber, and the cobalt can fall."
+  wait(9s)
+  expect_filled_with_448_mm(tab)
+}
+
+test "a leaky sieve that's shaken after a refusal says why the order isn't filled" {
+  tab = open_tab("/")
+  string_through(tab, [1, 3, 5, 1, 3])
+  expect status(tab) == already_strung
+  shake_out(tab)
+  expect status(tab) == match in_dish(tab, lot: 0) {
+    0 => "A lucky shake, but 1 hole in the sieve would still leak."
+    count => "{count.with_noun("amber bead")} fell through the sieve."
+  }
+
+  expect detail(tab) == not_filled and wire_left(tab) == "219 mm"
+  expect tab.count(css(".stamp, nav .filled")) == 0
+}
+
+test "a refusal during a shake or after it says why, until a shake ends" {
+  set_time_limit(120s)
+  tab = open_tab("/")
+  tab.set_frame_rate(10)
+  string_through(tab, [1, 3, 5, 1, 4, 2])
+  tab.click("Shake")
+  wait(1s)
+  string_through(tab, [5])
+  expect status(tab) == too_short
+  places = bead_places(tab)
+  wait(1s)
+  expect status(tab) == too_short and bead_places(tab) != places
+  wait(8s)
+  expect_filled_with_448_mm(tab)
+
+  string_through(tab, [5])
+  wait(1s)
+  expect status(tab) == too_short and tally_rows(tab) == ["3 0 3", "0 9 9"]
+  shake_out(tab)
+  expect_filled_with_448_mm(tab)
+}
+
+test "someone who asks for less motion gets the result in place of a refusal" {
+  tab = open_blank_tab()
+  tab.set_reduced_motion(true)
+  tab.visit("/")
+  choose_order(tab, 2)
+  string_through(tab, [4, 7, 3, 8, 6, 2])
+  expect status(tab) == "The wire is 55 mm too short to reach that notch."
+  tab.press("s")
+  expect status(tab) == "Order filled with 355 mm of wire."
+  expect detail(tab) == "It can be done with 71 mm less." and stars(tab, ".award") == "1 star"
+}
+
+test "a stack that's shaken after a refusal on its lower sieve says why the order isn't filled" {
+  tab = open_tab("/")
+  choose_order(tab, 7)
+  string_through(tab, [8, 5, 1, 4])
+  tab.click(role(:tab, "Lower sieve"))
+  string_through(tab, [1, 4, 7, 1, 4])
+  expect status(tab) == already_strung
+  shake_out(tab)
+  expect status(tab) == match in_dish(tab, lot: 1) {
+    0 => "A lucky shake, but 4 holes in the lower sieve would still leak."
+    count => "{count.with_noun("jade bead")} fell through the lower sieve."
+  }
+
+  expect detail(tab) == not_filled and wire_left(tab) == "735 mm"
 }
