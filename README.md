@@ -29,6 +29,12 @@ It's written in Stet, whose pages are experimental, and it has only been tried i
   a spool.
 - **An order is filled when a shake of sound sieves ends.** Beads that belong further down are
   steered toward a hole as the shake goes on. The others find a leak only by luck.
+- **Whenever a shake ends, the line under the hoop says whether the order is filled,** whether the
+  shake played out, was skipped, or ended at once for someone who asks for less motion. Changing the
+  wire or the order calls a shake off, and puts the beads back in the tray with no result.
+- **A refused stretch says why at once,** even during a shake or after one, and leaves the wire, the
+  beads and the tally alone. The reason goes when a shake starts or ends, or when the wire, the sieve
+  in hand or the order changes.
 - **Three stars** need as little wire as the best weave that a computer search found. A shorter one
   may exist.
 
@@ -45,8 +51,9 @@ The proofs are about the grid above, and about calls that return.
 | The wire is limited | The stretches never cost more than the spool holds, and the spool refuses a change only if they would. (job) | What each stretch costs, and where the notches are |
 
 Everything else is only tested, including that each order can be filled, the stars, saving, Undo, and
-the mouse, touch and keys. The survey is also compared with a plain ruler on generated weaves. No
-test listens to the sounds.
+the mouse, touch and keys. The survey is also compared with a plain ruler on generated weaves, and
+generated sessions check that every shake gives its result and every refusal its reason. No test
+listens to the sounds.
 
 ## The code
 
@@ -61,4 +68,4 @@ It's all in site/src, with each file's tests and styles beside it.
 
 The page uses Stet's look, icons, tabs, dialog, tooltips, shortcuts, list_keys, undo and data_table.
 It leaves out toasts, since a message about the wire belongs beside the hoop and has to stay until
-the next move.
+the next move or shake.

@@ -17,7 +17,8 @@ live saved = storage.slot("logbook", Logbook {}, on.outside_change: forget_steps
 pub var order_number = orders.find_where(order => order.id == @saved.value.last_opened) else 0
 pub var level = 0
 
-// Why the last thing that the player tried didn't happen.
+// Why the last thing that the player tried didn't happen. It hides whatever else the status line
+// would say, so anything that has newer news for that line has to forget it.
 pub var refusal: Refusal? = none
 
 pub var history = History<List<List<Int>>>.new()
@@ -58,8 +59,10 @@ pub fn open_order(number: Size) {
 
 pub fn pick_up(level: Int) {
   @level = level
-  @refusal = none
+  forget_refusal()
 }
+
+pub fn forget_refusal() { @refusal = none }
 
 // Going back to the notch that the wire has just come from unpicks that stretch.
 pub fn tie(notch: Int) {
@@ -123,5 +126,5 @@ pub fn stars_earned(order: Order) -> Int {
 
 fn forget_steps() {
   @history.clear()
-  @refusal = none
+  forget_refusal()
 }

@@ -32,12 +32,19 @@ fn sightings_of(batch: Batch, bodies: [Body]) -> List<Sighting> {
 }
 
 pub fn start() {
+  bench.forget_refusal()
   @shake = Shake(Batch(bench.order.lots, bench.sieves), Random.below(1_000_000))
   if Window.matches_media("(prefers-reduced-motion: reduce)") { skip_to_end() }
 }
 
 pub fn skip_to_end() {
   if edit @shake is some(shake) { shake.finish() }
+  give_result()
+}
+
+// Every shake that ends comes through here, whether it played out or was skipped.
+fn give_result() {
+  bench.forget_refusal()
   bench.deliver()
 }
 
@@ -58,7 +65,7 @@ fn advance(seconds: F64) {
   clinks_before = @shake?.clinks
   if edit @shake is some(shake) { shake.advance(seconds) }
   if @shake?.clinks != clinks_before { sound.clink() }
-  if @is_over { bench.deliver() }
+  if @is_over { give_result() }
 }
 
 // A shake says nothing about a sieve that has since been changed, so the beads go back in the tray.
