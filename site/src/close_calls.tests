@@ -1,0 +1,143 @@
+// The grid can miss a hole that's only just wider than a bead (see true_circle), and the notches
+// are rounded to it as well. These tests go through every such hole that an order allows. They
+// measure in floats, from the notches' exact places, and share no geometry with the page.
+import ./geometry { Wire, sides }
+import ./helpers
+import ./hoop { Hoop }
+import ./job { Job }
+import ./order_book { orders }
+import ./sieve { Sieve, judge_stack }
+import ./vector { Vector }
+
+// The survey is proved to miss less than 0.015 mm, and hoop.tests shows that rounding moves each of
+// a hole's wires by less than 0.0075 mm.
+const doubt_mm = 0.03
+
+// This is far more than the floats' own error.
+const slack_mm = 1e-7
+
+// A stretch between two notches, with `facing` square to it and 1 mm long.
+data Chord { from: Int, to: Int, facing: Vector, distance_to_middle: F64 }
+
+type Notch = Int where 0 <= it < 9
+
+data Disc { center: Vector, radius: F64 }
+
+fn Chord.distance_to(self, point: Vector) -> F64 { @facing.dot(point) + @distance_to_middle }
+
+fn Chord.flipped(self) -> Chord {
+  Chord { ..self, facing: @facing * -1.0, distance_to_middle: -@distance_to_middle }
+}
+
+fn chords_of(hoop: Hoop) -> List<Chord> {
+  var chords = List<Chord>()
+  for from, a in hoop.angles {
+    for to, b in hoop.angles[..from] {
+      chords.push(Chord {
+        from,
+        to,
+        facing: Vector.toward((F64(a + b) / 2.0 - 90.0).to_radians()),
+        distance_to_middle: -50.0 * (F64(a - b) / 2.0).to_radians().cos(),
+      })
+    }
+  }
+
+  chords
+}
+
+// Every hole has a largest circle that touches the rim and one wire squarely, or the rim and two
+// wires, or three wires. So this has one for each hole of each weave whose width is in the range.
+fn largest_circles(chords: [Chord], narrowest_mm: F64, widest_mm: F64) -> List<Disc> {
+  faces = chords.flat_map(chord => [chord, chord.flipped()])
+  var found = List<Disc>()
+  for i, a in faces {
+    var discs = [against_rim(a)].list()
+    for j, b in faces[..i] { discs.append(between_two(a, b, faces[..j])) }
+
+    found.append(discs.filter(disc => {
+      narrowest_mm - slack_mm <= 2.0 * disc.radius <= widest_mm
+        and disc.center.length() + disc.radius <= 50.0 + slack_mm
+    }))
+  }
+
+  found
+}
+
+fn against_rim(chord: Chord) -> Disc {
+  radius = (50.0 + chord.distance_to_middle) / 2.0
+  Disc { center: chord.facing * (50.0 - radius), radius }
+}
+
+// A circle that touches both chords has its center on the line halfway between them. This slides it
+// along that line until it also touches the rim, or one of the others.
+fn between_two(a: Chord, b: Chord, others: [Chord]) -> List<Disc> {
+  across = a.facing - b.facing
+  if across.length() < slack_mm { return [] }
+  start = across * ((b.distance_to_middle - a.distance_to_middle) / across.dot(across))
+  along = Vector { x: -across.y, y: across.x }.with_length(1.0)
+  (radius, growth) = (a.distance_to(start), a.facing.dot(along))
+
+  var slides = List<F64>()
+  for other in others {
+    closing = growth - other.facing.dot(along)
+    if closing.abs() > slack_mm { slides.push((other.distance_to(start) - radius) / closing) }
+  }
+
+  // It touches the rim where |start|² + slide² = (room - growth × slide)².
+  (room, flatness) = (50.0 - radius, 1.0 - growth * growth)
+  discriminant = room * room - flatness * start.dot(start)
+  if discriminant >= 0.0 {
+    for sign in [-1.0, 1.0] {
+      slides.push((sign * discriminant.sqrt() - room * growth) / flatness)
+    }
+  }
+
+  slides.map(slide => Disc { center: start + along * slide, radius: radius + growth * slide })
+}
+
+// Every wire that could be strung without cutting the circle. No weave leaves the survey less room
+// to find it.
+fn tightest_weave(hoop: Hoop, chords: [Chord], disc: Disc) -> List<Wire> {
+  chords
+    .filter(chord => chord.distance_to(disc.center).abs() >= disc.radius - slack_mm)
+    .map(chord => hoop.wire(chord.from, chord.to))
+}
+
+test "each hole that the survey finds has its circle among the largest ones" (stops: [Notch; 6]) {
+  hoop = orders[8].hoops[1]
+  discs = largest_circles(chords_of(hoop), 1.0, 100.0)
+  wires = helpers.wires_through(stops.map(stop => hoop.angles[stop]))
+  if wires.is_empty() { return }
+  for hole, circle in Sieve(wires).holes {
+    expect discs.any(disc => {
+      -doubt_mm < 2.0 * disc.radius - F64(circle.width) / 10.0 < 0.1 + doubt_mm
+        and sides(wires, disc.center.nearest_point()) == hole
+    })
+  }
+}
+
+test "no order allows a hole that truly leaks and isn't flagged" {
+  set_time_limit(120s)
+  order = orders[each(0..orders.size)]
+  for level, hoop in order.hoops {
+    kept = order.lots[level].width
+    chords = chords_of(hoop)
+    for disc in largest_circles(chords, F64(kept) / 10.0, F64(kept) / 10.0 + doubt_mm) {
+      sieve = Sieve(tightest_weave(hoop, chords, disc))
+      expect (sieve.holes.get(sides(sieve.wires, disc.center.nearest_point()))?.width else 0)
+        >= kept
+    }
+  }
+}
+
+// Each of these has one hole less than 0.01 mm wider than the bead, and used to fill its order.
+test "a weave whose only leak is a hair too wide doesn't fill the order" {
+  (order, level, weave) = each(
+    (orders[8], 1, [6, 2, 7, 5, 8, 3, 0, 5, 3].list()),
+    (orders[9], 0, [8, 11, 5, 3, 9, 6, 2, 9, 5, 10, 9, 11, 2].list()),
+  )
+  var weaves = copy order.best_weaves
+  weaves[level] = weave
+  sieves = Job.restore(order, weaves).strands.map(strand => Sieve(strand.wires()))
+  expect judge_stack(sieves, order.lots)[level] == :leaks(1)
+}
