@@ -23,5 +23,10 @@ pub fn Hoop.wire(self, from: Int, to: Int) -> Wire { Wire { from: @point(from), 
 
 // What a stretch takes from the spool, to the nearest millimeter.
 pub fn length_mm(wire: Wire) -> Int {
+  spec half_mm = steps_per_mm / 2
+  spec shortest = max(result * steps_per_mm - half_mm, 0)
+  spec longest = result * steps_per_mm + half_mm
+  claim result >= 0 and shortest * shortest <= wire.squared_length() < longest * longest
+
   (wire.squared_length().isqrt() + steps_per_mm / 2) / steps_per_mm
 }

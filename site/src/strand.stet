@@ -7,8 +7,32 @@ pub type Refusal = no_such_notch | already_strung | not_enough_wire(missing_mm: 
 // The wire is kept as the notches that it visits, so it can't have a break in it.
 pub type Strand { pub readonly hoop: Hoop, pub readonly notches: List<Int> = [] }
   claim every notch in @notches { @hoop.has(notch) }
+  // Every stretch goes somewhere, and none is strung twice in either direction.
+  claim every i in 1..@notches.size { @notches[i - 1] != @notches[i] }
+  claim every later in 1..@notches.size {
+    every i in 1..later {
+      not runs_between(@notches, i, @notches[later - 1], @notches[later])
+    }
+  }
 
-pub fn Strand.new(take hoop: Hoop) -> Strand { Strand { hoop } }
+// Whether the stretch that ends at position `i` has these two ends.
+spec fn runs_between(notches: [Int], i: Int, a: Int, b: Int) -> Bool {
+  require 1 <= i < notches.size
+
+  (notches[i - 1] == a and notches[i] == b) or (notches[i - 1] == b and notches[i] == a)
+}
+
+// Whether going on to this notch would go nowhere, or go along a stretch that's already there.
+pub spec fn would_repeat(notches: [Int], notch: Int) -> Bool {
+  notches.last() is some(end)
+    and (end == notch or any i in 1..notches.size { runs_between(notches, i, end, notch) })
+}
+
+pub fn Strand.new(take hoop: Hoop) -> Strand {
+  claim result.hoop == old hoop and result.notches.is_empty()
+
+  Strand { hoop }
+}
 
 // The notch that the next stretch starts from.
 pub fn Strand.loose_end(self) -> Int? { @notches.last() }
@@ -28,6 +52,8 @@ pub fn Strand.wires(self) -> List<Wire> {
 pub fn Strand.used_mm(self) -> Int { @wires().sum(wire => length_mm(wire)) }
 
 pub fn Strand.joins(self, a: Int, b: Int) -> Bool {
+  claim result == any i in 1..@notches.size { runs_between(@notches, i, a, b) }
+
   for i in 1..@notches.size {
     stretch = (@notches[i - 1], @notches[i])
     if stretch == (a, b) or stretch == (b, a) { return true }
@@ -38,6 +64,9 @@ pub fn Strand.joins(self, a: Int, b: Int) -> Bool {
 
 // The first notch anchors the wire, and each one after that adds a stretch.
 pub fn Strand.tied_to(self, notch: Int) -> Strand {
+  claim succeeds == (@hoop.has(notch) and not would_repeat(@notches, notch))
+  claim (fails Refusal.no_such_notch) == not @hoop.has(notch)
+  claim (fails Refusal.already_strung) == (@hoop.has(notch) and would_repeat(@notches, notch))
   claim if succeeds {
     result.notches == @notches + [notch] and result.hoop == @hoop
   }
@@ -51,8 +80,19 @@ pub fn Strand.tied_to(self, notch: Int) -> Strand {
 }
 
 pub fn Strand.unpicked(self) -> Strand {
+  claim result.hoop == @hoop
+  claim if @notches.last() is some(end) {
+    result.notches + [end] == @notches
+  } else {
+    result == self
+  }
+
   Strand { hoop: @hoop, notches: @notches[..max(@notches.size - 1, 0)] }
 }
 
 // The same wire, with its other end loose.
-pub fn Strand.reversed(self) -> Strand { Strand { hoop: @hoop, notches: @notches.reversed() } }
+pub fn Strand.reversed(self) -> Strand {
+  claim result.hoop == @hoop and result.notches == @notches.reversed()
+
+  Strand { hoop: @hoop, notches: @notches.reversed() }
+}
