@@ -19,10 +19,16 @@ fn scaled(fraction: F64) -> Coordinate {
   (fraction * F64(hoop_radius)).round().to_int_clamped(-hoop_radius, hoop_radius)
 }
 
-pub fn Hoop.wire(self, from: Int, to: Int) -> Wire { Wire { from: @point(from), to: @point(to) } }
+pub fn Hoop.wire(self, from: Int, to: Int) -> Wire {
+  require @has(from) and @has(to)
+  claim never panics
+
+  Wire { from: @point(from), to: @point(to) }
+}
 
 // What a stretch takes from the spool, to the nearest millimeter.
 pub fn length_mm(wire: Wire) -> Int {
+  claim never panics
   spec half_mm = steps_per_mm / 2
   spec shortest = max(result * steps_per_mm - half_mm, 0)
   spec longest = result * steps_per_mm + half_mm

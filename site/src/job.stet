@@ -1,16 +1,19 @@
 // An order as far as it has been strung. All its hoops share one spool.
 import ./hoop { length_mm }
 import ./order { Order }
-import ./strand { Refusal, Strand }
+import ./strand { Refusal, Strand, would_repeat }
 
 pub type Job { pub readonly order: Order, pub readonly strands: List<Strand> }
   claim @strands.size == @order.hoops.size
+  claim every level, strand in @strands { strand.hoop == @order.hoops[level] }
   // No more wire is ever used than the spool holds.
   claim total_mm(@strands) <= @order.spool_mm
 
 fn total_mm(strands: [Strand]) -> Int { strands.sum(strand => strand.used_mm()) }
 
 pub fn Job.new(take order: Order) -> Job {
+  claim result.order == old order and every strand in result.strands { strand.notches.is_empty() }
+
   Job { strands: order.hoops.map(hoop => Strand(hoop)), order }
 }
 
@@ -42,15 +45,36 @@ pub fn Job.can_extend(self, level: Int) -> Bool {
 }
 
 pub fn Job.tie(edit self, level: Int, notch: Int) {
+  spec strand = old @strands[level]
+  spec is_new = strand.hoop.has(notch) and not would_repeat(strand.notches, notch)
+  claim succeeds == (is_new and strand.reach_mm(notch) <= old @left_mm())
+  claim (fails Refusal.no_such_notch) == not strand.hoop.has(notch)
+  claim (fails Refusal.already_strung) == (strand.hoop.has(notch) and not is_new)
+  claim if fails Refusal.not_enough_wire(missing_mm) {
+    is_new and missing_mm == strand.reach_mm(notch) - old @left_mm()
+  }
+
   claim if fails { identical(self, old self) }
+  claim if succeeds {
+    @strands[level].notches == strand.notches + [notch]
+      and @left_mm() == old @left_mm() - strand.reach_mm(notch)
+  }
+
+  claim @order == old @order
+  claim every other, kept in old @strands { other == level or @strands[other] == kept }
 
   @restring(level, @strands[level].tied_to(notch))
 }
 
 pub fn Job.restring(edit self, level: Int, take strand: Strand) {
+  require strand.hoop == @strands[level].hoop
+
   spec needed_mm = old (total_mm(@strands) - @strands[level].used_mm() + strand.used_mm())
   claim succeeds == (needed_mm <= @order.spool_mm)
   claim if fails { identical(self, old self) } else { @strands[level] == old strand }
+  claim fails
+    == (fails Refusal.not_enough_wire(missing_mm) and missing_mm == needed_mm - @order.spool_mm)
+  claim @order == old @order
   claim every other, kept in old @strands { other == level or @strands[other] == kept }
 
   var strands = @strands

@@ -28,6 +28,14 @@ pub spec fn would_repeat(notches: [Int], notch: Int) -> Bool {
     and (end == notch or any i in 1..notches.size { runs_between(notches, i, end, notch) })
 }
 
+// What it costs to go on to this notch. Anchoring the wire is free.
+pub spec fn Strand.reach_mm(self, notch: Int) -> Int {
+  require @hoop.has(notch)
+
+  end = @notches.last() else return 0
+  length_mm(@hoop.wire(end, notch))
+}
+
 pub fn Strand.new(take hoop: Hoop) -> Strand {
   claim result.hoop == old hoop and result.notches.is_empty()
 
@@ -71,16 +79,20 @@ pub fn Strand.tied_to(self, notch: Int) -> Strand {
     result.notches == @notches + [notch] and result.hoop == @hoop
   }
 
+  claim if succeeds { result.used_mm() == @used_mm() + @reach_mm(notch) }
+
   if not @hoop.has(notch) { fail Refusal.no_such_notch }
   if @loose_end() is some(end) and (end == notch or @joins(end, notch)) {
     fail Refusal.already_strung
   }
 
-  Strand { hoop: @hoop, notches: @notches + [notch] }
+  tied = Strand { hoop: @hoop, notches: @notches + [notch] }
+  prove if @notches.last() is some(end) { tied.wires() == @wires() + [@hoop.wire(end, notch)] }
+  tied
 }
 
 pub fn Strand.unpicked(self) -> Strand {
-  claim result.hoop == @hoop
+  claim result.hoop == @hoop and result.used_mm() <= @used_mm()
   claim if @notches.last() is some(end) {
     result.notches + [end] == @notches
   } else {
@@ -93,6 +105,10 @@ pub fn Strand.unpicked(self) -> Strand {
 // The same wire, with its other end loose.
 pub fn Strand.reversed(self) -> Strand {
   claim result.hoop == @hoop and result.notches == @notches.reversed()
+  claim result.used_mm() == @used_mm()
 
-  Strand { hoop: @hoop, notches: @notches.reversed() }
+  turned = Strand { hoop: @hoop, notches: @notches.reversed() }
+  prove turned.wires().map(length_mm) == @wires().map(length_mm).reversed()
+  prove turned.wires().map(length_mm).sum() == @wires().map(length_mm).sum()
+  turned
 }
