@@ -11,6 +11,9 @@ pub fn Hoop.evenly_notched(count: Int) -> Hoop {
 pub fn Hoop.has(self, notch: Int) -> Bool { 0 <= notch < @angles.size }
 
 pub fn Hoop.point(self, notch: Int) -> Point {
+  require @has(notch)
+  claim never panics
+
   angle = F64(@angles[notch]).to_radians()
   Point { x: scaled(angle.sin()), y: scaled(-angle.cos()) }
 }
@@ -32,7 +35,8 @@ pub fn length_mm(wire: Wire) -> Int {
   spec half_mm = steps_per_mm / 2
   spec shortest = max(result * steps_per_mm - half_mm, 0)
   spec longest = result * steps_per_mm + half_mm
-  claim result >= 0 and shortest * shortest <= wire.squared_length() < longest * longest
+  claim 0 <= result <= 150
+  claim shortest * shortest <= wire.squared_length() < longest * longest
 
   (wire.squared_length().isqrt() + steps_per_mm / 2) / steps_per_mm
 }

@@ -1,7 +1,7 @@
 // An order as far as it has been strung. All its hoops share one spool.
 import ./hoop { length_mm }
 import ./order { Order }
-import ./strand { Refusal, Strand, would_repeat }
+import ./strand { Refusal, Strand, a_start_of_a_strand_is_no_longer, would_repeat }
 
 pub type Job { pub readonly order: Order, pub readonly strands: List<Strand> }
   claim @strands.size == @order.hoops.size
@@ -9,7 +9,13 @@ pub type Job { pub readonly order: Order, pub readonly strands: List<Strand> }
   // No more wire is ever used than the spool holds.
   claim total_mm(@strands) <= @order.spool_mm
 
-fn total_mm(strands: [Strand]) -> Int { strands.sum(strand => strand.used_mm()) }
+// An order has at most two hoops, which is how the total is known not to overflow.
+fn total_mm(strands: [Strand]) -> Int {
+  require strands.size <= 2
+  claim never panics
+
+  strands.sum(strand => strand.used_mm())
+}
 
 pub fn Job.new(take order: Order) -> Job {
   claim result.order == old order and every strand in result.strands { strand.notches.is_empty() }
@@ -17,16 +23,66 @@ pub fn Job.new(take order: Order) -> Job {
   Job { strands: order.hoops.map(hoop => Strand(hoop)), order }
 }
 
+// Whether this notch is there, makes a new stretch, and is within the reach of the wire that's
+// left.
+spec fn Job.allows(self, level: Int, notch: Int) -> Bool {
+  require 0 <= level < @strands.size
+
+  strand = @strands[level]
+  strand.hoop.has(notch)
+    and not would_repeat(strand.notches, notch)
+    and strand.reach_mm(notch) <= @left_mm()
+}
+
+// The wire follows this weave from its start, and stops short only where the next notch is refused.
+spec fn Job.has_all_it_can_of(self, level: Int, weave: [Int]) -> Bool {
+  require 0 <= level < @strands.size
+
+  notches = @strands[level].notches
+  notches.is_prefix_of(weave)
+    and (notches.size == weave.size or not @allows(level, weave[notches.size]))
+}
+
 // Strings saved weaves again by the usual rules, and stops each where it breaks one.
 pub fn Job.restore(take order: Order, weaves: [List<Int>]) -> Job {
+  claim result.order == old order
+  claim every level in 0..result.strands.size {
+    result.has_all_it_can_of(level, weaves.get(level) else [])
+  }
+
   var job = Job(order)
   for level in 0..min(weaves.size, job.strands.size) {
-    for notch in weaves[level] {
+    invariant job.order == old order
+    invariant every done in 0..level { job.has_all_it_can_of(done, weaves[done]) }
+    invariant every later in level..job.strands.size { job.strands[later].notches.is_empty() }
+
+    for count, notch in weaves[level] {
+      invariant job.order == old order and job.strands[level].notches == weaves[level][..count]
+      invariant every done in 0..level { job.has_all_it_can_of(done, weaves[done]) }
+      invariant every later in level + 1..job.strands.size { job.strands[later].notches.is_empty() }
+
       job.tie(level, notch) catch _ { break }
     }
   }
 
   job
+}
+
+// The page saves the weaves after every move, and carries on with what it restores from them.
+pub proof fn a_saved_job_comes_back_whole(job: Job) {
+  claim Job.restore(job.order, job.weaves()) == job
+
+  spec back = Job.restore(job.order, job.weaves())
+  prove every level, strand in back.strands {
+    strand.used_mm() <= job.strands[level].used_mm()
+  } by {
+    a_start_of_a_strand_is_no_longer(strand, job.strands[level])
+  }
+
+  prove every level, strand in back.strands { strand == job.strands[level] } by {
+    a_start_of_a_strand_is_no_longer(strand, job.strands[level])
+    prove back.has_all_it_can_of(level, job.strands[level].notches)
+  }
 }
 
 pub fn Job.weaves(self) -> List<List<Int>> { @strands.map(strand => strand.notches) }
@@ -47,7 +103,7 @@ pub fn Job.can_extend(self, level: Int) -> Bool {
 pub fn Job.tie(edit self, level: Int, notch: Int) {
   spec strand = old @strands[level]
   spec is_new = strand.hoop.has(notch) and not would_repeat(strand.notches, notch)
-  claim succeeds == (is_new and strand.reach_mm(notch) <= old @left_mm())
+  claim succeeds == old @allows(level, notch)
   claim (fails Refusal.no_such_notch) == not strand.hoop.has(notch)
   claim (fails Refusal.already_strung) == (strand.hoop.has(notch) and not is_new)
   claim if fails Refusal.not_enough_wire(missing_mm) {

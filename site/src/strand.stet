@@ -57,7 +57,12 @@ pub fn Strand.wires(self) -> List<Wire> {
   List.filled_by(max(@notches.size - 1, 0), i => @hoop.wire(@notches[i], @notches[i + 1]))
 }
 
-pub fn Strand.used_mm(self) -> Int { @wires().sum(wire => length_mm(wire)) }
+pub fn Strand.used_mm(self) -> Int {
+  claim never panics
+  claim 0 <= result <= 150 * @notches.size
+
+  @wires().sum(wire => length_mm(wire))
+}
 
 pub fn Strand.joins(self, a: Int, b: Int) -> Bool {
   claim result == any i in 1..@notches.size { runs_between(@notches, i, a, b) }
@@ -111,4 +116,19 @@ pub fn Strand.reversed(self) -> Strand {
   prove turned.wires().map(length_mm) == @wires().map(length_mm).reversed()
   prove turned.wires().map(length_mm).sum() == @wires().map(length_mm).sum()
   turned
+}
+
+// A strand's start needs no more wire than the whole, and can always go on as the whole does.
+pub proof fn a_start_of_a_strand_is_no_longer(start: Strand, whole: Strand) {
+  require start.hoop == whole.hoop and start.notches.is_prefix_of(whole.notches)
+  claim start.used_mm() <= whole.used_mm()
+  claim if whole.notches.get(start.notches.size) is some(next) {
+    start.hoop.has(next)
+      and not would_repeat(start.notches, next)
+      and start.used_mm() + start.reach_mm(next) <= whole.used_mm()
+  }
+
+  spec count = start.wires().size
+  prove start.wires() == whole.wires()[..count]
+  prove whole.wires() == start.wires() + whole.wires()[count..]
 }
