@@ -68,11 +68,13 @@ pub fn forget_refusal() { @refusal = none }
 pub fn tie(notch: Int) {
   if @strand.loose_end() == notch { return }
   if @strand.previous_notch() == notch { return unpick() }
-  restring(@strand.tied_to(notch)) catch refusal {
+  var next = copy @job
+  next.tie(@level, notch) catch refusal {
     @refusal = refusal
     return
   }
 
+  step_to(next)
   if @strand.wires().last() is some(wire) { sound.pluck(length_mm(wire)) }
 }
 
@@ -81,12 +83,12 @@ pub fn swap_ends() { rework(@strand.reversed()) }
 pub fn clear() { rework(Strand(@strand.hoop)) }
 
 fn rework(strand: Strand) {
-  restring(strand) catch _ { panic("this change needs no more wire") }
+  var next = copy @job
+  next.restring(@level, strand) catch _ { panic("this change needs no more wire") }
+  step_to(next)
 }
 
-fn restring(strand: Strand) {
-  var next = copy @job
-  next.restring(@level, strand)
+fn step_to(next: Job) {
   @history.record(@job.weaves())
   save(next.weaves())
 }
