@@ -5,6 +5,7 @@ import ./inequalities
 
 // The edges belong to the patch.
 pub data Patch { left: Coordinate, right: Coordinate, top: Coordinate, bottom: Coordinate }
+  where left <= right and top <= bottom
 
 pub const whole_hoop = Patch {
   left: -hoop_radius,
@@ -21,8 +22,13 @@ pub fn Patch.middle(self) -> Point {
   Point { x: (@left + @right).floor_div(2), y: (@top + @bottom).floor_div(2) }
 }
 
+// This is 0 for a patch that's a single point.
+pub fn Patch.span(self) -> Int { (@right - @left) + (@bottom - @top) }
+
 // Cuts across the longer side.
 pub fn Patch.halves(self) -> (Patch, Patch) {
+  require @span() > 0
+  claim result.0.span() < @span() and result.1.span() < @span()
   claim every point: Point {
     if @has(point) { result.0.has(point) or result.1.has(point) }
   }
@@ -37,6 +43,7 @@ pub fn Patch.halves(self) -> (Patch, Patch) {
 
 // The least and the greatest offset from the wire, which are at opposite corners.
 fn Patch.offsets(self, wire: Wire) -> (Int, Int) {
+  claim if @span() == 0 { result.0 == wire.offset(@middle()) and result.1 == result.0 }
   claim every point: Point {
     if @has(point) { result.0 <= wire.offset(point) <= result.1 }
   }
@@ -48,6 +55,7 @@ fn Patch.offsets(self, wire: Wire) -> (Int, Int) {
 
 // Whether no wire runs through the patch.
 pub fn Patch.is_in_one_hole(self, wires: [Wire]) -> Bool {
+  claim if @span() == 0 { result }
   claim every point: Point {
     if result and @has(point) { sides(wires, point) == sides(wires, @middle()) }
   }
@@ -59,12 +67,17 @@ pub fn Patch.is_in_one_hole(self, wires: [Wire]) -> Bool {
 }
 
 fn Patch.is_too_near_wire(self, wire: Wire, width: Width) -> Bool {
+  claim if @span() == 0 {
+    result == not wire.clears(Circle { center: @middle(), width })
+  }
+
   claim every circle: Circle {
     if result and @has(circle.center) and circle.width >= width { not wire.clears(circle) }
   }
 
   (low, high) = @offsets(wire)
   farthest = max(-low, high)
+  prove if low == high { farthest * farthest == low * low }
   radius = width * geometry.steps_per_half_width
   prove every circle: Circle {
     if @has(circle.center) and circle.width >= width and wire.clears(circle) {
@@ -95,6 +108,10 @@ fn Patch.is_too_near_rim(self, width: Width) -> Bool {
 // If this is true, no circle of this width or more fits with its center in the patch. It can be
 // false even so, when it takes several wires to rule out the different parts.
 pub fn Patch.rules_out(self, wires: [Wire], width: Width) -> Bool {
+  claim if @span() == 0 {
+    result == not fits(wires, Circle { center: @middle(), width })
+  }
+
   claim every circle: Circle {
     if result and @has(circle.center) and circle.width >= width { not fits(wires, circle) }
   }

@@ -19,6 +19,8 @@ pub spec fn accounts_for(holes: Holes, wires: [Wire], circle: Circle) -> Bool {
 }
 
 pub fn find_holes(wires: [Wire]) -> Holes {
+  claim terminates
+  claim never panics except ["deep recursion"]
   claim are_genuine(result, wires)
   claim every circle: Circle {
     if fits(wires, circle) and circle.width >= narrowest_hole {
@@ -34,6 +36,7 @@ pub fn find_holes(wires: [Wire]) -> Holes {
 // Tries the middle of the patch, and goes on to its halves unless nothing there could do better.
 fn search(edit holes: Holes, wires: [Wire], patch: Patch) {
   proved require are_genuine(holes, wires)
+  decreases patch.span()
   claim are_genuine(holes, wires)
   claim every circle: Circle {
     if accounts_for(old holes, wires, circle) { accounts_for(holes, wires, circle) }
@@ -64,6 +67,7 @@ fn grow_circle(edit holes: Holes, wires: [Wire], center: Point) -> Width {
   }
 
   claim result == narrowest_hole or holes.get(sides(wires, center))?.width == result - 1
+  claim not fits(wires, Circle { center, width: result })
 
   hole = sides(wires, center)
   var width: Width = if holes.get(hole) is some(best) { best.width + 1 } else { narrowest_hole }
