@@ -15,6 +15,7 @@ pub type Batch {
   claim every bead in @beads { bead.lot < @lots.size and bead.level <= @sieves.size }
   // No bead is ever lost, gained or changed in size.
   claim every number, lot in @lots { @beads.count(bead => bead.lot == number) == lot.count }
+  claim @beads.size == @lots.sum(lot => lot.count)
   // No bead is below a sieve that has no room for it.
   claim every bead in @beads {
     every level in 0..bead.level { has_room(@sieves[level].wires, @lots[bead.lot].width) }
@@ -35,6 +36,16 @@ pub fn Batch.new(take lots: List<Lot>, take sieves: List<Sieve>) -> Batch {
   Batch { lots, sieves, beads }
 }
 
+// Whether this is the same beads on the same sieves as before, with none of them any higher.
+pub spec fn Batch.follows_from(self, earlier: Batch) -> Bool {
+  @lots == earlier.lots
+    and identical(@sieves, earlier.sieves)
+    and @beads.size == earlier.beads.size
+    and every i, bead in @beads {
+      bead.lot == earlier.beads[i].lot and bead.level >= earlier.beads[i].level
+    }
+}
+
 // Moves a bead down one level if its circle fits with its center here, and says whether it did.
 pub fn Batch.try_to_drop(edit self, index: Int, center: Point) -> Bool {
   spec before = old @beads[index]
@@ -42,6 +53,7 @@ pub fn Batch.try_to_drop(edit self, index: Int, center: Point) -> Bool {
     == (before.level < @sieves.size
       and fits(@sieves[before.level].wires, Circle { center, width: @lots[before.lot].width }))
   claim @beads[index].level == before.level + if result { 1 } else { 0 }
+  claim @beads[index].lot == before.lot and @beads.size == old @beads.size
   claim every other, kept in old @beads { other == index or @beads[other] == kept }
   claim identical(self, Batch { ..old self, beads: @beads })
 

@@ -22,6 +22,8 @@ pub data Body {
 
 // The beads as they lie in the tray above the stack, lot by lot.
 pub fn in_tray(lots: [Lot]) -> List<Body> {
+  claim result.size == lots.sum(lot => lot.count)
+
   var rng = random.new(7), bodies = List<Body>()
   for lot in lots {
     for _ in 0..lot.count {

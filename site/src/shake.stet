@@ -34,8 +34,13 @@ pub type Shake {
   // How hard the stack is being shaken, from 0 to 1.
   strength: F64 = 0.0,
 }
+  claim @bodies.size == @batch.beads.size
+  // However it's shaken, the batch keeps its lots, its sieves and its beads, and no bead goes up.
+  claim every method { @batch.follows_from(old @batch) }
 
 pub fn Shake.new(take batch: Batch, seed: Int) -> Shake {
+  claim identical(result.batch, old batch)
+
   Shake { bodies: body.in_tray(batch.lots), batch, rng: random.new(seed) }
 }
 
