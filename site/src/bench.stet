@@ -7,8 +7,9 @@ import ./logbook { Logbook }
 import ./order { Order }
 import ./order_book { orders }
 import ./rating
-import ./sieve { Sieve, judge_stack }
+import ./sieve { Sieve }
 import ./sound
+import ./stack { Stack }
 import ./strand { Refusal, Strand }
 
 // The weaves are kept only here, so every tab shows the same ones.
@@ -33,8 +34,9 @@ pub live sieves: List<Sieve> = if @job.strands.size == 1 {
   [@top_sieve, @lower_sieve]
 }
 
-pub live findings = judge_stack(@sieves, @order.lots)
-pub live is_sound = @findings.all(finding => finding == :sound)
+pub live stack = Stack(@job, @sieves)
+pub live findings = @stack.findings()
+pub live is_sound = @stack.is_sound()
 
 // A survey takes a moment, so these are kept apart, and only the sieve that changed is measured
 // again.

@@ -1,7 +1,10 @@
-// Wires and an order that several files' tests use.
+// Wires, an order and stacks that several files' tests use.
 import ./geometry { Point, Wire }
 import ./hoop { Hoop }
+import ./job { Job }
 import ./order { Lot, Order }
+import ./sieve { Sieve }
+import ./stack { Stack }
 
 pub type Degrees = Int where 0 <= it < 360
 
@@ -41,4 +44,9 @@ pub fn sample_order(spool_mm: Size = 2000) -> Order {
     spool_mm,
     best_weaves: [[0, 2, 4, 0, 3], [3, 5, 1, 3, 0, 2, 5]],
   }
+}
+
+pub fn stack_of(order: Order, weaves: [List<Int>]) -> Stack {
+  job = Job.restore(order, weaves)
+  Stack(job, job.strands.map(strand => Sieve(strand.wires())))
 }

@@ -5,6 +5,7 @@ import random { Rng }
 import ./batch { Batch }
 import ./body { Body }
 import ./geometry { Circle, Width, sides }
+import ./stack { Stack }
 import ./vector { Vector }
 
 const tick_seconds = 1.0 / 120.0
@@ -38,10 +39,19 @@ pub type Shake {
   // However it's shaken, the batch keeps its lots, its sieves and its beads, and no bead goes up.
   claim every method { @batch.follows_from(old @batch) }
 
-pub fn Shake.new(take batch: Batch, seed: Int) -> Shake {
-  claim identical(result.batch, old batch)
+pub fn Shake.new(stack: Stack, seed: Int) -> Shake {
+  claim result.batch.lots == stack.job.order.lots and identical(result.batch.sieves, stack.sieves)
+  claim every bead in result.batch.beads { bead.level == 0 }
 
+  batch = Batch(stack.job.order.lots, stack.sieves)
   Shake { bodies: body.in_tray(batch.lots), batch, rng: random.new(seed) }
+}
+
+// Shake.new and every method keep what's required here, so it covers a shake at any moment.
+pub proof fn no_shake_of_a_sound_stack_loses_a_kept_bead(stack: Stack, shake: Shake) {
+  require shake.batch.lots == stack.job.order.lots and identical(shake.batch.sieves, stack.sieves)
+  require stack.is_sound()
+  claim every bead in shake.batch.beads { bead.level <= bead.lot }
 }
 
 pub fn Shake.is_over(self) -> Bool { @quiet_seconds >= settling_seconds }

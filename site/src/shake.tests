@@ -1,12 +1,10 @@
 import ./geometry { fits }
-import ./job { Job }
+import ./helpers { stack_of }
 import ./order { Order }
 import ./order_book { orders }
-import ./sieve { Sieve }
 
 fn shake_of(order: Order, weaves: [List<Int>], seed: Int) -> Shake {
-  sieves = Job.restore(order, weaves).strands.map(strand => Sieve(strand.wires()))
-  Shake(Batch(order.lots, sieves), seed)
+  Shake(stack_of(order, weaves), seed)
 }
 
 fn finished(order: Order, weaves: [List<Int>], seed: Int) -> Shake {

@@ -12,6 +12,13 @@ pub data Sighting { key number: Int, glass: Glass, level: Int, body: Body }
 
 pub var shake: Shake? = none
 
+// A shake that's on show is always of the stack that's on the bench.
+tested claim if @shake is some(shake) {
+  shake.batch.lots == bench.order.lots
+    and shake.batch.sieves.map(sieve => sieve.wires)
+      == bench.job.strands.map(strand => strand.wires())
+}
+
 pub live is_shaking = @shake is some(shake) and not shake.is_over()
 pub live is_over = @shake is some(shake) and shake.is_over()
 pub live sway = @shake?.sway() else Vector {}
@@ -33,7 +40,7 @@ fn sightings_of(batch: Batch, bodies: [Body]) -> List<Sighting> {
 
 pub fn start() {
   bench.forget_refusal()
-  @shake = Shake(Batch(bench.order.lots, bench.sieves), Random.below(1_000_000))
+  @shake = Shake(bench.stack, Random.below(1_000_000))
   if Window.matches_media("(prefers-reduced-motion: reduce)") { skip_to_end() }
 }
 
