@@ -13,7 +13,7 @@ import ./stack { Stack }
 import ./strand { Refusal, Strand }
 
 // The weaves are kept only here, so every tab shows the same ones.
-live saved = storage.slot("logbook", Logbook {}, on.outside_change: forget_steps())
+live saved = storage.slot("logbook", Logbook(), on.outside_change: forget_steps())
 
 pub var order_number = orders.find_where(order => order.id == @saved.value.last_opened) else 0
 pub var level = 0
@@ -56,7 +56,7 @@ pub fn open_order(number: Size) {
   forget_steps()
   @order_number = number
   id = @order.id
-  @saved.change(it => it.last_opened = id)
+  @saved.change(it => it.open(id))
 }
 
 pub fn pick_up(level: Int) {
@@ -118,9 +118,8 @@ fn save(weaves: [List<Int>]) {
 // An order is filled by its sieves being sound, whatever the beads happened to do.
 pub fn deliver() {
   if not @is_sound { return }
-  id = @order.id
-  used_mm = @job.used_mm()
-  @saved.change(it => it.record_filled(id, used_mm))
+  finished = @stack
+  @saved.change(it => it.deliver(finished))
   sound.chime()
 }
 

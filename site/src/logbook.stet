@@ -1,24 +1,55 @@
 // What's kept in the browser between visits.
 import json { Json }
+import ./stack { Stack, sorts_its_batch }
 
 // The notches that each hoop's wire visits, and the least wire that the order was ever filled with.
 pub data Entry { weaves: List<List<Int>> = [], best_mm: Size? = none }
 pub Entry is Json
 
-// The entries are under their orders' ids.
-pub data Logbook { entries: Map<Text, Entry> = Map(), last_opened: Text = "" }
+// The entries are under their orders' ids. No other file can write them.
+pub type Logbook { entries: Map<Text, Entry> = Map(), pub readonly last_opened: Text = "" }
+  // Only a delivery can fill an order or change its record.
+  claim every method except [deliver] {
+    every id: Text { @entry(id).best_mm == (old self).entry(id).best_mm }
+  }
+
 pub Logbook is Json
+
+pub fn Logbook.new() -> Logbook {
+  claim every id: Text { result.entry(id).best_mm is none }
+
+  Logbook {}
+}
 
 pub fn Logbook.entry(self, id: Str) -> Entry { @entries.get(id) else Entry {} }
 
+pub fn Logbook.open(edit self, id: Str) { @last_opened = id }
+
 pub fn Logbook.save_weaves(edit self, id: Str, weaves: [List<Int>]) {
+  claim @entry(id).weaves == weaves
+  claim every other: Text { other == id or @entry(other) == (old self).entry(other) }
+
   @entries.get_or_insert(id, Entry {}).weaves = weaves
 }
 
-// A worse sieve never replaces a better one's record.
-pub fn Logbook.record_filled(edit self, id: Str, used_mm: Size) {
-  claim @entry(id).best_mm == min(used_mm, old @entry(id).best_mm else used_mm)
+// Fills the stack's order if its sieves are sound. No shake comes into it, and a worse sieve never
+// replaces a better one's record.
+pub fn Logbook.deliver(edit self, stack: Stack) {
+  spec job = stack.job
+  spec before = (old self).entry(job.order.id)
+  claim if sorts_its_batch(job) {
+    @entry(job.order.id).best_mm == min(job.used_mm(), before.best_mm else job.used_mm())
+  } else {
+    identical(self, old self)
+  }
 
-  edit entry = @entries.get_or_insert(id, Entry {})
+  claim @entry(job.order.id).weaves == before.weaves
+  claim every other: Text {
+    other == job.order.id or @entry(other) == (old self).entry(other)
+  }
+
+  if not stack.is_sound() { return }
+  used_mm = stack.job.used_mm()
+  edit entry = @entries.get_or_insert(stack.job.order.id, Entry {})
   entry.best_mm = min(used_mm, entry.best_mm else used_mm)
 }

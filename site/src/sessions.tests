@@ -65,7 +65,8 @@ test "a shake gives its result though a stretch was refused while it ran" {
 
 fn open_at(opening: Opening, wants_less_motion: Bool) -> BrowserTab {
   id = orders[opening.order].id
-  var logbook = Logbook { last_opened: id }
+  var logbook = Logbook()
+  logbook.open(id)
   logbook.save_weaves(id, opening.weaves)
   tab = open_blank_tab()
   tab.set_reduced_motion(wants_less_motion)

@@ -1,5 +1,6 @@
 import json
 import test_tabs { BrowserTab, css, open_blank_tab, open_tab, role, wait }
+import ./helpers { stack_of }
 import ./logbook { Logbook }
 import ./playing {
   bead_places, choose_order, shake_out, status, string_through, tally_rows, wire_left,
@@ -80,8 +81,8 @@ test "a sieve that's too tight holds everything, and doesn't fill the order" {
 }
 
 test "the last order to be filled ends the game" {
-  var logbook = Logbook {}
-  for order in orders[1..] { logbook.record_filled(order.id, order.spool_mm) }
+  var logbook = Logbook()
+  for order in orders[1..] { logbook.deliver(stack_of(order, order.best_weaves)) }
   tab = open_tab("/")
   tab.store(:local, "logbook", json.encode(logbook))
   string_through(tab, [1, 3, 5, 1, 4])

@@ -1,0 +1,18 @@
+import ./helpers { sample_order, stack_of }
+
+test "a sound stack sets the record, and a shorter one that leaks can't beat it" {
+  order = sample_order()
+  var logbook = Logbook()
+  logbook.deliver(stack_of(order, [order.best_weaves[0], [0, 3]]))
+  expect logbook.entry(order.id).best_mm is none
+  logbook.deliver(stack_of(order, order.best_weaves))
+  logbook.deliver(stack_of(order, [[0, 3], order.best_weaves[1]]))
+  expect logbook.entry(order.id).best_mm == 361 + 548
+}
+
+test "a logbook is read and written as it always was" {
+  saved = `{"entries":{"curtain":{"weaves":[[0,2,4]],"best_mm":400}},"last_opened":"loom"}`
+  logbook = json.decode<Logbook>(saved)
+  expect logbook.entry("curtain") == Entry { weaves: [[0, 2, 4]], best_mm: 400 }
+  expect json.encode(logbook) == saved
+}
