@@ -16,6 +16,14 @@ pub fn limit_mm(order: Order, stars: Int) -> Int {
 }
 
 pub fn stars_for(order: Order, used_mm: Int) -> Int {
+  spec best_mm = Job.restore(order, order.best_weaves).used_mm()
+  claim 0 <= result <= max_stars
+  claim (result == 3) == (used_mm <= best_mm)
+  claim (result >= 2) == (used_mm - best_mm <= order.spool_mm - used_mm)
+
+  // The page takes an order with no stars to be unfilled, so any job has to earn one.
+  claim (result >= 1) == (used_mm <= order.spool_mm)
+
   for stars in reverse 1..=max_stars {
     if used_mm <= limit_mm(order, stars) { return stars }
   }
