@@ -1,5 +1,21 @@
 // Steps and questions that the page tests share.
-import test_tabs { BoundingBox, BrowserTab, css }
+import json
+import test_tabs { BoundingBox, BrowserTab, css, open_blank_tab }
+import ./logbook { Logbook }
+import ./order { Order }
+
+// Opens the page as if this order had been left with these weaves on its hoops.
+pub fn open_strung(order: Order, weaves: [List<Int>], wants_less_motion: Bool = false) -> BrowserTab {
+  var logbook = Logbook()
+  logbook.open(order.id)
+  logbook.save_weaves(order.id, weaves)
+  tab = open_blank_tab()
+  if wants_less_motion { tab.set_reduced_motion(true) }
+  tab.set_frame_rate(10)
+  tab.store(:local, "logbook", json.encode(logbook))
+  tab.visit("/")
+  tab
+}
 
 // Ties the wire to these notches, by the numbers that the page shows. It uses the keyboard, since a
 // test that points at the hoop has to run in Chromium, which is slower.
@@ -13,6 +29,10 @@ pub fn wire_count(tab: BrowserTab) -> Int { tab.count(css(".hoop .wire")) }
 
 pub fn choose_order(tab: BrowserTab, number: Int) {
   tab.click(css("nav button:nth-child({number})"))
+}
+
+pub fn pick_up(tab: BrowserTab, level: Int) {
+  tab.click(css("[role=tab]", text: ["Top sieve", "Lower sieve"][level]))
 }
 
 pub fn wire_left(tab: BrowserTab) -> Text { tab.texts(css(".spool .left b")).join(" ") }

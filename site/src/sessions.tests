@@ -1,10 +1,10 @@
 // Plays generated sessions, and checks what the line under the hoop says after each move.
 import json
-import test_tabs { BrowserTab, becomes_true, css, open_blank_tab, wait }
+import test_tabs { BrowserTab, becomes_true, css, wait }
 import ./job { Job }
 import ./logbook { Logbook }
 import ./order_book { orders }
-import ./playing { bead_places, status, string_through, tally_rows, wire_count, wire_left }
+import ./playing { bead_places, open_strung, status, string_through, tally_rows, wire_count, wire_left }
 import ./sieve { Finding, Sieve, judge_stack }
 import ./strand { Refusal }
 import ./wording
@@ -64,16 +64,7 @@ test "a shake gives its result though a stretch was refused while it ran" {
 }
 
 fn open_at(opening: Opening, wants_less_motion: Bool) -> BrowserTab {
-  id = orders[opening.order].id
-  var logbook = Logbook()
-  logbook.open(id)
-  logbook.save_weaves(id, opening.weaves)
-  tab = open_blank_tab()
-  tab.set_reduced_motion(wants_less_motion)
-  tab.set_frame_rate(10)
-  tab.store(:local, "logbook", json.encode(logbook))
-  tab.visit("/")
-  tab
+  open_strung(orders[opening.order], opening.weaves, wants_less_motion: wants_less_motion)
 }
 
 fn play(tab: BrowserTab, move: Move) {

@@ -1,5 +1,6 @@
 import test_tabs { css, open_blank_tab, open_tab, role, wait }
-import ./playing { choose_order, shake_out, string_through, tally_rows }
+import ./order_book { orders }
+import ./playing { choose_order, open_strung, pick_up, shake_out, string_through, tally_rows }
 
 with test_tabs
 
@@ -89,4 +90,20 @@ test "the side view draws each sieve with its own wire" {
   string_through(tab, [1, 4])
   expect tab.attribute(css("[transform='translate(0 52)'] .mesh path"), "d") == "M 50 0 L -50 0"
   expect tab.attribute(css("[transform='translate(0 104)'] .mesh path"), "d") == "M 0 -50 L 43.3 25"
+}
+
+// The change is to the sieve that's out of sight, and Other end leaves even its length as it was.
+test "another tab's change calls a shake off, and the order isn't filled" {
+  set_time_limit(120s)
+  first = open_strung(orders[6], orders[6].best_weaves)
+  second = open_tab("/")
+  pick_up(second, 1)
+  first.click("Shake")
+  wait(1s)
+  expect first.is_visible("Skip")
+  second.click(each("Unpick", "Other end"))
+  wait(1s)
+  expect first.is_visible("Shake") and tally_rows(first).all(row => row.starts_with("– –"))
+  wait(20s)
+  expect first.count(css(".stamp")) == 0 and second.count(css(".stamp")) == 0
 }
