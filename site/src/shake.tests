@@ -24,6 +24,28 @@ test "sound sieves leave every bead at its own level, in good time" {
   }
 }
 
+type OrderNumber = Size where it < 10
+
+// Each hoop starts from its best weave, and the extra stretches tighten it as far as the spool
+// lasts.
+test "whatever the weave, a shake ends with no bead above a hole that it belongs below" (
+  number: OrderNumber,
+  unpicked: u8,
+  extra: [u8; 3],
+  seed: Int,
+) {
+  set_time_limit(120s)
+  order = orders[number]
+  weaves = List.filled_by(order.hoops.size, level => {
+    best = order.best_weaves[level]
+    best[..best.size - unpicked % 3] + extra.map(choice => choice % order.hoops[level].angles.size)
+  })
+
+  batch = finished(order, weaves, seed).batch
+  above = batch.beads.filter(bead => bead.level < bead.lot)
+  expect above.all(bead => batch.sieves[bead.level].openings(order.lots[bead.lot].width).is_empty())
+}
+
 test "a bead is only ever seen falling where it fits, and never outside the rim" {
   order = orders[each(4, 6)]
   var shake = shake_of(order, order.best_weaves, 1)
