@@ -49,40 +49,14 @@ pub proof fn triangle(ax: Int, ay: Int, a: Int, bx: Int, by: Int, b: Int) {
 }
 
 // A factor that both sides share can be left out.
-proof fn cancel(small: Int, large: Int, factor: Int) {
-  require small * factor <= large * factor and factor > 0
-  claim small <= large
-}
-
 pub proof fn shrink(a: Int, b: Int, weight: Int, factor: Int) {
   require (a * factor) * (a * factor) >= (b * factor) * (b * factor) * weight and factor > 0
   claim a * a >= b * b * weight
-
-  cancel(b * b * weight, a * a, factor * factor)
-}
-
-pub proof fn shrink_length(x: Int, y: Int, length: Int, factor: Int) {
-  require (x * factor) * (x * factor) + (y * factor) * (y * factor)
-    <= (length * factor) * (length * factor)
-  require factor > 0 and length * factor >= 0
-  claim x * x + y * y <= length * length and length >= 0
-
-  cancel(x * x + y * y, length * length, factor * factor)
 }
 
 pub proof fn no_leg_is_longer(x: Int, y: Int, length: Int) {
   require x * x + y * y <= length * length and length >= 0
   claim -length <= x <= length and -length <= y <= length
-}
-
-// No part of a square is more than three quarters of a side from its middle.
-pub proof fn half_a_diagonal(x: Int, y: Int, side: Int, length: Int) {
-  require -side <= 2 * x <= side and -side <= 2 * y <= side and 3 * side <= 4 * length
-  claim x * x + y * y <= length * length
-
-  prove 4 * x * x <= side * side
-  prove 4 * y * y <= side * side
-  prove 9 * side * side <= 16 * length * length
 }
 
 // If (x, y) is no longer than `length`, it goes no further than that in the direction of (dx, dy).
@@ -91,7 +65,6 @@ pub proof fn no_shadow_is_longer(dx: Int, dy: Int, x: Int, y: Int, length: Int) 
   claim (dx * x + dy * y) * (dx * x + dy * y) <= length * length * (dx * dx + dy * dy)
 
   cauchy_schwarz(dx, dy, x, y)
-  scale(x * x + y * y, length * length, dx * dx + dy * dy)
 }
 
 // Measured in units of √weight, `a` is at least `far` from zero and `b` is at most `near`. So their
@@ -104,13 +77,10 @@ pub proof fn take_away(a: Int, far: Int, b: Int, near: Int, weight: Int) {
   claim (a + b > 0) == (a > 0)
 
   scale(far * far * weight, a * a, near * near)
-  scale(b * b, near * near * weight, far * far)
   squares_keep_order(a.abs() * near, b.abs() * far)
   prove b.abs() * far <= a.abs() * near
   spec sum = (a + b).abs()
   scale(a.abs() - b.abs(), sum, far)
-  prove sum * far >= a.abs() * (far - near)
   stretch(a, far, weight, far - near)
   loosen(a * (far - near), sum * far, far * (far - near), far * (far - near), weight)
-  shrink(sum, far - near, weight, far)
 }

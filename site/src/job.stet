@@ -52,13 +52,11 @@ pub fn Job.restore(take order: Order, weaves: [List<Int>]) -> Job {
 
   var job = Job(order)
   for level in 0..min(weaves.size, job.strands.size) {
-    invariant job.order == old order
     invariant every done in 0..level { job.has_all_it_can_of(done, weaves[done]) }
     invariant every later in level..job.strands.size { job.strands[later].notches.is_empty() }
 
     for count, notch in weaves[level] {
       invariant job.order == old order and job.strands[level].notches == weaves[level][..count]
-      invariant every done in 0..level { job.has_all_it_can_of(done, weaves[done]) }
       invariant every later in level + 1..job.strands.size { job.strands[later].notches.is_empty() }
 
       job.tie(level, notch) catch _ { break }

@@ -5,7 +5,11 @@ import ./logbook { Logbook }
 import ./order { Order }
 
 // Opens the page as if this order had been left with these weaves on its hoops.
-pub fn open_strung(order: Order, weaves: [List<Int>], wants_less_motion: Bool = false) -> BrowserTab {
+pub fn open_strung(
+  order: Order,
+  weaves: [List<Int>],
+  wants_less_motion: Bool = false,
+) -> BrowserTab {
   var logbook = Logbook()
   logbook.open(order.id)
   logbook.save_weaves(order.id, weaves)

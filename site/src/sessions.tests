@@ -4,7 +4,9 @@ import test_tabs { BrowserTab, becomes_true, css, wait }
 import ./job { Job }
 import ./logbook { Logbook }
 import ./order_book { orders }
-import ./playing { bead_places, open_strung, status, string_through, tally_rows, wire_count, wire_left }
+import ./playing {
+  bead_places, open_strung, status, string_through, tally_rows, wire_count, wire_left,
+}
 import ./sieve { Finding, Sieve, judge_stack }
 import ./strand { Refusal }
 import ./wording

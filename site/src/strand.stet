@@ -130,5 +130,4 @@ pub proof fn a_start_of_a_strand_is_no_longer(start: Strand, whole: Strand) {
 
   spec count = start.wires().size
   prove start.wires() == whole.wires()[..count]
-  prove whole.wires() == start.wires() + whole.wires()[count..]
 }

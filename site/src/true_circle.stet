@@ -62,7 +62,6 @@ pub proof fn the_survey_finds_a_true_circle(sieve: Sieve, circle: TrueCircle, wi
 
   spec nearest = Circle { center: nearest_point(circle), width }
   the_nearest_circle_fits(sieve.wires, circle, nearest)
-  prove survey.accounts_for(sieve.holes, sieve.wires, nearest)
 }
 
 // Unless a sieve is called leaky, it has no room for a true circle 0.015 mm wider than the bead.
@@ -122,8 +121,6 @@ proof fn the_move_is_short(circle: TrueCircle, nearest: Circle) {
   spec x = nearest.center.x * circle.parts - circle.x
   spec y = nearest.center.y * circle.parts - circle.y
   claim spare >= 0 and x * x + y * y <= spare * spare
-
-  inequalities.half_a_diagonal(x, y, circle.parts, spare)
 }
 
 proof fn the_nearest_circle_is_in_the_hoop(circle: TrueCircle, nearest: Circle) {
@@ -131,6 +128,7 @@ proof fn the_nearest_circle_is_in_the_hoop(circle: TrueCircle, nearest: Circle) 
   require is_nearest(nearest.center, circle)
   claim nearest.is_in_hoop()
 
+  // The way from the middle to the true center, and on to the nearest point, is short enough.
   the_move_is_short(circle, nearest)
   inequalities.triangle(
     circle.x,
@@ -139,12 +137,6 @@ proof fn the_nearest_circle_is_in_the_hoop(circle: TrueCircle, nearest: Circle) 
     nearest.center.x * circle.parts - circle.x,
     nearest.center.y * circle.parts - circle.y,
     circle.radius - nearest.radius() * circle.parts,
-  )
-  inequalities.shrink_length(
-    nearest.center.x,
-    nearest.center.y,
-    hoop_radius - nearest.radius(),
-    circle.parts,
   )
 }
 
@@ -160,6 +152,8 @@ proof fn the_nearest_circle_clears(wire: Wire, circle: TrueCircle, nearest: Circ
   spec x = nearest.center.x * circle.parts - circle.x
   spec y = nearest.center.y * circle.parts - circle.y
   spec spare = circle.radius - nearest.radius() * circle.parts
+
+  // The move brings the center nearer to the wire by no more than its own length.
   the_move_is_short(circle, nearest)
   inequalities.no_shadow_is_longer(dx, dy, y, -x, spare)
   prove wire.offset(nearest.center) * circle.parts == lean(wire, circle) + (dx * y - dy * x)
