@@ -24,6 +24,10 @@ It's written in Stet, whose pages are experimental, and it has only been tried i
 - **Measurements are on a grid.** The hoop is 100 mm across. Notches and the centers of circles are
   placed to 0.01 mm, and widths are rounded down to 0.1 mm, so an ideal 50 mm hole can read 49.9. A
   chink under 1 mm isn't counted as a hole. The smallest bead is 8 mm.
+- **No order may allow a leak that the grid can't see.** Any hole that's truly as wide as the kept
+  bead has to be flagged. If a new hoop or bead fails close_calls.tests, turn the hoop a few degrees.
+  The grid may still err on the safe side: on the top sieves of orders 9 and 10, a few holes that
+  are under 0.005 mm wider than the bead that should fall are shown as holding it, and do.
 - **A notch can be used again, but the same stretch can't be strung twice.** Going back to the last
   notch unpicks it. Each stretch costs its length to the nearest millimeter, and stacked hoops share
   a spool.
@@ -40,29 +44,38 @@ It's written in Stet, whose pages are experimental, and it has only been tried i
 
 ## The rules, and what's proved
 
-The proofs are about the grid above, and about calls that return.
+The proofs are about calls that return, and about wires whose ends are on the grid. So are their
+circles' centers, except where a row says "true circle". No proof says what a view draws.
 
 | Rule | Proved | Only tested |
 |-|-|-|
-| A bead passes a hole only if its circle fits inside it | A bead goes down a level just when its circle fits at the place that's tried. A circle that fits has no wire inside it, and doesn't cross the rim. No bead is ever below a sieve that has no room for it. (batch, geometry) | That the animation shows a bead falling at that same place, and that a shake gets all the small beads through |
-| The page finds the largest circle in each hole | Every circle that's listed fits, in its own hole. No circle of 1 mm or more fits anywhere unless its hole is listed with one that's at least as wide. (survey, patch) | That the search ends, and that the circles, colors and flags are drawn from its answer |
-| A sieve is judged on all its holes | It's called leaky just when there's somewhere that a kept bead fits. It's called sound just when there isn't, and the next size fits somewhere. No kept bead is ever below a sound sieve. (sieve, batch) | The number of leaks that's reported, and that the page fills an order by this judgment and not by the shake |
-| Beads held and fallen add up to the batch, size by size | No bead is lost, gained or changed in size, and each size's tally adds up to its count. (batch) | That the table and both pictures show that tally |
-| The wire is limited | The stretches never cost more than the spool holds, and the spool refuses a change only if they would. (job) | What each stretch costs, and where the notches are |
+| A bead passes a hole only if its circle fits inside it | A bead goes down a level just when its circle fits at the place that's tried. A circle that fits has no wire inside it, and doesn't cross the rim. No bead is ever below a sieve that has no room for it. (batch, geometry) | That the animation shows a bead at its true size, falling at that same place, and that a shake ends and gets all the small beads through |
+| The page finds the largest circle in each hole | Every circle that's listed fits, in its own hole. No circle of 1 mm or more fits anywhere unless its hole is listed with one that's at least as wide. The search ends. No true circle is 0.115 mm wider than its hole's listed one, of which 0.1 mm is the rounding down. (survey, patch, true_circle) | That the circles, colors and flags are drawn from its answer |
+| A sieve is judged on all its holes | It's called leaky just when there's somewhere that a kept bead fits, and each such hole is counted once. It's called sound just when there isn't, and the next size fits somewhere. It's always called leaky if a true circle 0.015 mm wider than the bead fits. (sieve, true_circle) | That none of the ten orders hides a leak in that last 0.015 mm, or in the rounding of its notches. The test goes through every hole that's so close |
+| A lucky shake can't fill an order | Only a delivery changes an order's record. It does so just when every hoop's wire leaves no room for its own size and room for the next, and it keeps the least wire. No shake of such a stack takes a bead below its own level. (logbook, stack, shake) | That the page delivers when a shake ends and not before, and that the line under the hoop agrees. A record that's read from the browser is taken on trust |
+| Beads held and fallen add up to the batch, size by size | No bead is lost, gained or changed in size, and each size's tally adds up to its count. A shake starts with its order's beads on its stack's top sieve, keeps those beads and sieves throughout, and moves no bead up. (batch, shake) | That the shake on show is of the stack on the bench, which is a `tested claim`, and that the table and both pictures show its tally |
+| The wire is limited | Each stretch costs its length to the nearest millimeter, and together they never cost more than the spool holds. Unpicking, or changing ends, needs no more wire. (hoop, strand, job) | Where the notches are |
+| A stretch is refused only for a reason | No stretch is ever strung twice. A tie succeeds just when the notch is there, the stretch is new and the wire reaches, and then adds just that stretch. Otherwise it changes nothing, and gives the right reason and shortfall. (strand, job) | The words for each reason, and when they come and go |
+| Work that's saved comes back | A job that's restored from its own weaves is the same job. Any other weave is followed from its start, and stops short only at a notch that the restored job would refuse. Saving one order's weaves leaves the other orders alone. (job, logbook) | The JSON and the browser's storage, a second tab, and Undo |
+| Spare wire earns stars | Three go to as little wire as the best weave takes, two to anything up to halfway from there to the whole spool, and one to the rest of the spool. (rating) | That each order's best weave fills it, and the stars that are drawn |
 
-Everything else is only tested, including that each order can be filled, the stars, saving, Undo, and
-the mouse, touch and keys. The survey is also compared with a plain ruler on generated weaves, and
-generated sessions check that every shake gives its result and every refusal its reason. No test
-listens to the sounds.
+Two things are checked at run time, on every call: that the sieves which the bench has measured have
+the job's own wires (`Stack.new`), and that a changed strand is on the hoop that it replaces
+(`Job.restring`).
+
+Everything else is only tested, including the mouse, touch and keys. The survey is also compared with
+a plain ruler on generated weaves, and generated sessions check that every shake gives its result and
+every refusal its reason. No test listens to the sounds.
 
 ## The code
 
 It's all in site/src, with each file's tests and styles beside it.
 
 - **Rules,** which have no vars or views: geometry, patch, survey and sieve measure and judge the
-  holes, with lemmas in inequalities. hoop, strand and job string the wire. batch keeps track of the
-  beads. order, order_book, rating and logbook are the game round them.
-- **Motion and shapes,** in floats, on which no rule depends: vector, outline, body and shake.
+  holes, and true_circle bounds their error, with lemmas in inequalities. hoop, strand and job string
+  the wire, and stack pairs a job with its sieves. batch keeps track of the beads. order, order_book,
+  rating and logbook are the game round them.
+- **Motion and shapes:** vector, outline, body and shake. No rule depends on their floats.
 - **State:** bench, hand and shaker.
 - **Views:** app, and the rest.
 

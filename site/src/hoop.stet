@@ -31,12 +31,14 @@ pub fn Hoop.wire(self, from: Int, to: Int) -> Wire {
 
 // What a stretch takes from the spool, to the nearest millimeter.
 pub fn length_mm(wire: Wire) -> Int {
-  claim never panics
   spec half_mm = steps_per_mm / 2
   spec shortest = max(result * steps_per_mm - half_mm, 0)
   spec longest = result * steps_per_mm + half_mm
-  claim 0 <= result <= 150
   claim shortest * shortest <= wire.squared_length() < longest * longest
+
+  // No two points are this far apart, so adding up lengths can't overflow.
+  claim 0 <= result <= 150
+  claim never panics
 
   (wire.squared_length().isqrt() + steps_per_mm / 2) / steps_per_mm
 }
