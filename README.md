@@ -52,7 +52,7 @@ circles' centers, except where a row says "true circle". No proof says what a vi
 | A bead passes a hole only if its circle fits inside it | A bead goes down a level just when its circle fits at the place that's tried. A circle that fits has no wire inside it, and doesn't cross the rim. No bead is ever below a sieve that has no room for it. (batch, geometry) | That the animation shows a bead at its true size, falling at that same place, and that a shake ends and gets all the small beads through |
 | The page finds the largest circle in each hole | Every circle that's listed fits, in its own hole. No circle of 1 mm or more fits anywhere unless its hole is listed with one that's at least as wide. The search ends. No true circle is 0.115 mm wider than its hole's listed one, of which 0.1 mm is the rounding down. (survey, patch, true_circle) | That the circles, colors and flags are drawn from its answer |
 | A sieve is judged on all its holes | It's called leaky just when there's somewhere that a kept bead fits, and each such hole is counted once. It's called sound just when there isn't, and the next size fits somewhere. It's always called leaky if a true circle 0.015 mm wider than the bead fits. (sieve, true_circle) | That none of the ten orders hides a leak in that last 0.015 mm, or in the rounding of its notches. The test goes through every hole that's so close |
-| A lucky shake can't fill an order | Only a delivery changes an order's record. It does so just when every hoop's wire leaves no room for its own size and room for the next, and it keeps the least wire. No shake of such a stack takes a bead below its own level. (logbook, stack, shake) | That the page delivers when a shake ends and not before, and that the line under the hoop agrees. A record that's read from the browser is taken on trust |
+| A lucky shake can't fill an order | A new logbook has no records, and a delivery is the only change to one that touches them. It fills the order just when every hoop's wire leaves no room for its own size and room for the next, and it keeps the least wire. No shake of such a stack takes a bead below its own level. (logbook, stack, shake) | That the page delivers when a shake ends and not before, and that the line under the hoop agrees. A record that's read from the browser is taken on trust |
 | Beads held and fallen add up to the batch, size by size | No bead is lost, gained or changed in size, and each size's tally adds up to its count. A shake starts with its order's beads on its stack's top sieve, keeps those beads and sieves throughout, and moves no bead up. (batch, shake) | That the shake on show is of the stack on the bench, which is a `tested claim`, and that the table and both pictures show its tally |
 | The wire is limited | Each stretch costs its length to the nearest millimeter, and together they never cost more than the spool holds. Unpicking, or changing ends, needs no more wire. (hoop, strand, job) | Where the notches are |
 | A stretch is refused only for a reason | No stretch is ever strung twice. A tie succeeds just when the notch is there, the stretch is new and the wire reaches, and then adds just that stretch. Otherwise it changes nothing, and gives the right reason and shortfall. (strand, job) | The words for each reason, and when they come and go |
