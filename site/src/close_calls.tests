@@ -141,3 +141,12 @@ test "a weave whose only leak is a hair too wide doesn't fill the order" {
   sieves = Job.restore(order, weaves).strands.map(strand => Sieve(strand.wires()))
   expect judge_stack(sieves, order.lots)[level] == :leaks(1)
 }
+
+// The widest holes are 22.004 and 14.002 mm, and the beads that should fall are 22 and 14.
+test "a top sieve whose only way through is a hair wider than the bead is sound" {
+  (order, weave) = each(
+    (orders[8], [3, 6, 10, 2, 7, 0, 8, 2, 0].list()),
+    (orders[9], [6, 1, 8, 2, 5, 1, 10, 3, 8, 11, 5, 7, 3, 9, 10, 8, 4, 3, 1].list()),
+  )
+  expect helpers.stack_of(order, [weave]).findings()[0] == :sound
+}
