@@ -1,7 +1,7 @@
-// The grid can miss a hole that's only just wider than a bead (see true_circle), and the notches
-// are rounded to it as well. These tests go through every such hole that an order allows. They
-// measure in floats, from the notches' exact places, and share no geometry with the page.
-import ./geometry { Wire, sides }
+// The grid can miss a hole that's only just wider than a bead (see true_circle), and rounding the
+// notches can widen or narrow one. These tests go through every such hole that an order allows.
+// They measure in floats, from the notches' exact places, and share no geometry with the page.
+import ./geometry { sides }
 import ./helpers
 import ./hoop { Hoop }
 import ./job { Job }
@@ -24,6 +24,8 @@ type Notch = Int where 0 <= it < 9
 data Disc { center: Vector, radius: F64 }
 
 fn Chord.distance_to(self, point: Vector) -> F64 { @facing.dot(point) + @distance_to_middle }
+
+fn Chord.gap_to(self, disc: Disc) -> F64 { @distance_to(disc.center).abs() - disc.radius }
 
 fn Chord.flipped(self) -> Chord {
   Chord { ..self, facing: @facing * -1.0, distance_to_middle: -@distance_to_middle }
@@ -97,10 +99,26 @@ fn between_two(a: Chord, b: Chord, others: [Chord]) -> List<Disc> {
 
 // Every wire that could be strung without cutting the circle. No weave leaves the survey less room
 // to find it.
-fn tightest_weave(hoop: Hoop, chords: [Chord], disc: Disc) -> List<Wire> {
-  chords
-    .filter(chord => chord.distance_to(disc.center).abs() >= disc.radius - slack_mm)
-    .map(chord => hoop.wire(chord.from, chord.to))
+fn tightest_weave(chords: [Chord], disc: Disc) -> List<Chord> {
+  chords.filter(chord => chord.gap_to(disc) >= -slack_mm)
+}
+
+// Just the wires that touch the circle. No hole whose largest circle it is leaves more room.
+fn loosest_weave(chords: [Chord], disc: Disc) -> List<Chord> {
+  chords.filter(chord => chord.gap_to(disc).abs() <= slack_mm)
+}
+
+// Whether the bead truly fits through the hole that has this point in it.
+fn truly_passes(weave: [Chord], point: Vector, bead_mm: F64) -> Bool {
+  faces = weave.map(chord => if chord.distance_to(point) > 0.0 { chord } else { chord.flipped() })
+  largest_circles(weave, bead_mm, 100.0).any(disc => {
+    faces.all(face => face.distance_to(disc.center) >= disc.radius - slack_mm)
+  })
+}
+
+fn surveyed_width(hoop: Hoop, weave: [Chord], point: Vector) -> Int {
+  sieve = Sieve(weave.map(chord => hoop.wire(chord.from, chord.to)))
+  sieve.holes.get(sides(sieve.wires, point.nearest_point()))?.width else panic("no hole is there")
 }
 
 test "each hole that the survey finds has its circle among the largest ones" (stops: [Notch; 6]) {
@@ -116,16 +134,23 @@ test "each hole that the survey finds has its circle among the largest ones" (st
   }
 }
 
-test "no order allows a hole that truly leaks and isn't flagged" {
+// A hole's color and its sieve's verdict depend only on the two sizes that it has to tell apart.
+test "each hole that an order allows passes a bead just when the bead truly fits" {
   set_time_limit(120s)
   order = orders[each(0..orders.size)]
   for level, hoop in order.hoops {
-    kept = order.lots[level].width
     chords = chords_of(hoop)
-    for disc in largest_circles(chords, F64(kept) / 10.0, F64(kept) / 10.0 + doubt_mm) {
-      sieve = Sieve(tightest_weave(hoop, chords, disc))
-      expect (sieve.holes.get(sides(sieve.wires, disc.center.nearest_point()))?.width else 0)
-        >= kept
+    for lot in order.lots[level..level + 2] {
+      bead_mm = F64(lot.width) / 10.0
+      for disc in largest_circles(chords, bead_mm - doubt_mm, bead_mm + doubt_mm) {
+        if 2.0 * disc.radius >= bead_mm - slack_mm {
+          expect surveyed_width(hoop, tightest_weave(chords, disc), disc.center) >= lot.width
+        } else {
+          weave = loosest_weave(chords, disc)
+          expect (surveyed_width(hoop, weave, disc.center) >= lot.width)
+            == truly_passes(weave, disc.center, bead_mm)
+        }
+      }
     }
   }
 }
