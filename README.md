@@ -24,10 +24,10 @@ It's written in Stet, whose pages are experimental, and it has only been tried i
 - **Measurements are on a grid.** The hoop is 100 mm across. Notches and the centers of circles are
   placed to 0.01 mm, and widths are rounded down to 0.1 mm, so an ideal 50 mm hole can read 49.9. A
   chink under 1 mm isn't counted as a hole. The smallest bead is 8 mm.
-- **No order may allow a leak that the grid can't see.** Any hole that's truly as wide as the kept
-  bead has to be flagged. If a new hoop or bead fails close_calls.tests, turn the hoop a few degrees.
-  The grid may still err on the safe side: on the top sieves of orders 9 and 10, a few holes that
-  are under 0.005 mm wider than the bead that should fall are shown as holding it, and do.
+- **No order may allow a hole that the grid misjudges.** A hole has to pass each of the two sizes
+  that its sieve tells apart just when that bead truly fits. If a new hoop or bead fails
+  close_calls.tests, turn the hoop a little. A stack's third size may still be held by a hole that
+  has under 0.003 mm to spare, which changes no color and no verdict.
 - **A notch can be used again, but the same stretch can't be strung twice.** Going back to the last
   notch unpicks it. Each stretch costs its length to the nearest millimeter, and stacked hoops share
   a spool.
@@ -51,7 +51,7 @@ circles' centers, except where a row says "true circle". No proof says what a vi
 |-|-|-|
 | A bead passes a hole only if its circle fits inside it | A bead goes down a level just when its circle fits at the place that's tried. A circle that fits has no wire inside it, and doesn't cross the rim. No bead is ever below a sieve that has no room for it. (batch, geometry) | That the animation shows a bead at its true size, falling at that same place, and that a shake ends and gets all the small beads through |
 | The page finds the largest circle in each hole | Every circle that's listed fits, in its own hole. No circle of 1 mm or more fits anywhere unless its hole is listed with one that's at least as wide. The search ends. No true circle is 0.115 mm wider than its hole's listed one, of which 0.1 mm is the rounding down. (survey, patch, true_circle) | That the circles, colors and flags are drawn from its answer |
-| A sieve is judged on all its holes | It's called leaky just when there's somewhere that a kept bead fits, and each such hole is counted once. It's called sound just when there isn't, and the next size fits somewhere. It's always called leaky if a true circle 0.015 mm wider than the bead fits. (sieve, true_circle) | That none of the ten orders hides a leak in that last 0.015 mm, or in the rounding of its notches. The test goes through every hole that's so close |
+| A sieve is judged on all its holes | It's called leaky just when there's somewhere that a kept bead fits, and each such hole is counted once. It's called sound just when there isn't, and the next size fits somewhere. It's always called leaky if a true circle 0.015 mm wider than the bead fits. (sieve, true_circle) | That in the ten orders, neither that last 0.015 mm nor the rounding of the notches changes any verdict. The test goes through every hole that's so close |
 | A lucky shake can't fill an order | A new logbook has no records, and a delivery is the only change to one that touches them. It fills the order just when every hoop's wire leaves no room for its own size and room for the next, and it keeps the least wire. No shake of such a stack takes a bead below its own level. (logbook, stack, shake) | That the page delivers when a shake ends and not before, and that the line under the hoop agrees. A record that's read from the browser is taken on trust |
 | Beads held and fallen add up to the batch, size by size | No bead is lost, gained or changed in size, and each size's tally adds up to its count. A shake starts with its order's beads on its stack's top sieve, keeps those beads and sieves throughout, and moves no bead up. (batch, shake) | That the shake on show is of the stack on the bench, which is a `tested claim`, and that the table and both pictures show its tally |
 | The wire is limited | Each stretch costs its length to the nearest millimeter, and together they never cost more than the spool holds. Unpicking, or changing ends, needs no more wire. (hoop, strand, job) | Where the notches are |

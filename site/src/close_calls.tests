@@ -33,13 +33,14 @@ fn Chord.flipped(self) -> Chord {
 
 fn chords_of(hoop: Hoop) -> List<Chord> {
   var chords = List<Chord>()
-  for from, a in hoop.angles {
-    for to, b in hoop.angles[..from] {
+  for from in 0..hoop.angles.size {
+    for to in 0..from {
+      (a, b) = (hoop.degrees(from), hoop.degrees(to))
       chords.push(Chord {
         from,
         to,
-        facing: Vector.toward((F64(a + b) / 2.0 - 90.0).to_radians()),
-        distance_to_middle: -50.0 * (F64(a - b) / 2.0).to_radians().cos(),
+        facing: Vector.toward(((a + b) / 2.0 - 90.0).to_radians()),
+        distance_to_middle: -50.0 * ((a - b) / 2.0).to_radians().cos(),
       })
     }
   }
@@ -124,7 +125,7 @@ fn surveyed_width(hoop: Hoop, weave: [Chord], point: Vector) -> Int {
 test "each hole that the survey finds has its circle among the largest ones" (stops: [Notch; 6]) {
   hoop = orders[8].hoops[1]
   discs = largest_circles(chords_of(hoop), 1.0, 100.0)
-  wires = helpers.wires_through(stops.map(stop => hoop.angles[stop]))
+  wires = helpers.wires_through(stops.map(stop => hoop.angles[stop] / 10))
   if wires.is_empty() { return }
   for hole, circle in Sieve(wires).holes {
     expect discs.any(disc => {

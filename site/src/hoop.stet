@@ -1,20 +1,31 @@
 // A hoop and the notches round its rim.
 import ./geometry { Coordinate, Point, Wire, hoop_radius, steps_per_mm }
 
-// Each notch is given in degrees clockwise from the top, and is known by its place in this list.
+// Each notch is given in tenths of a degree clockwise from the top, and is known by its place in
+// this list.
 pub data Hoop { angles: List<Int> }
 
+pub fn Hoop.notched_at(degrees: [Int], turn_tenths: Int = 0) -> Hoop {
+  Hoop { angles: degrees.map(whole => whole * 10 + turn_tenths) }
+}
+
 pub fn Hoop.evenly_notched(count: Int) -> Hoop {
-  Hoop { angles: List.filled_by(count, i => (360 * i + count / 2) / count) }
+  Hoop.notched_at(List.filled_by(count, i => (360 * i + count / 2) / count))
 }
 
 pub fn Hoop.has(self, notch: Int) -> Bool { 0 <= notch < @angles.size }
+
+pub fn Hoop.degrees(self, notch: Int) -> F64 {
+  require @has(notch)
+
+  F64(@angles[notch]) / 10.0
+}
 
 pub fn Hoop.point(self, notch: Int) -> Point {
   require @has(notch)
   claim never panics
 
-  angle = F64(@angles[notch]).to_radians()
+  angle = @degrees(notch).to_radians()
   Point { x: scaled(angle.sin()), y: scaled(-angle.cos()) }
 }
 

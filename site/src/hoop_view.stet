@@ -46,8 +46,8 @@ pub view HoopInHand() {
       }
       if shaker.shake is none { <ChalkLines/> }
       if bench.strand.loose_end() is some(end) { <NextStretch end={end}/> }
-      for notch, angle in bench.strand.hoop.angles key notch {
-        <Notch notch={notch} angle={angle}/>
+      for notch in 0..bench.strand.hoop.angles.size {
+        <Notch notch={notch} angle={bench.strand.hoop.degrees(notch)}/>
       }
     </g>
   </svg>
@@ -98,7 +98,7 @@ fn walk_rim(event: KeyEvent, from: Int) {
 
 // It's drawn at the top of the hoop, and turned into place. Its empty pointermove handler makes a
 // drag follow the pointer off the picture. A click with no count comes from a screen reader.
-view Notch(notch: Int, angle: Int) {
+view Notch(notch: Int, angle: F64) {
   live is_loose_end = bench.strand.loose_end() == notch
 
   <g

@@ -3,13 +3,17 @@
 import ./hoop { Hoop }
 import ./order { Glass, Lot, Order }
 
-// With some notches and beads, a hole can be too close to the bead's width for the grid to see that
-// it leaks, and close_calls.tests fails. Turning the whole hoop moves the grid under it without
-// changing the puzzle, which is why the worn and the hand-cut hoops don't start at 0.
-const worn_hoop = Hoop { angles: [354, 22, 69, 98, 144, 190, 216, 264, 316] }
-const paired_hoop = Hoop { angles: [0, 22, 72, 94, 144, 166, 216, 238, 288, 310] }
-const gapped_hoop = Hoop { angles: [32, 62, 92, 122, 150, 180, 210, 238, 268, 298, 328] }
-const hand_cut_hoop = Hoop { angles: [3, 23, 61, 87, 129, 151, 183, 221, 243, 285, 307, 341] }
+// With some notches and beads, a hole can be too close to a bead's width for the grid to tell
+// whether it passes, and close_calls.tests fails. Turning the whole hoop moves the grid under it
+// without changing the holes, which is why three of these are turned.
+const worn_hoop = Hoop.notched_at([0, 28, 75, 104, 150, 196, 222, 270, 322], turn_tenths: -60)
+const paired_hoop = Hoop.notched_at([0, 22, 72, 94, 144, 166, 216, 238, 288, 310])
+
+const gapped_hoop =
+  Hoop.notched_at([32, 62, 92, 122, 150, 180, 210, 238, 268, 298, 328], turn_tenths: 10)
+
+const hand_cut_hoop =
+  Hoop.notched_at([0, 20, 58, 84, 126, 148, 180, 218, 240, 282, 304, 338], turn_tenths: -31)
 
 fn beads(count: Size, glass: Glass, mm: Int) -> Lot { Lot { glass, width: mm * 10, count } }
 

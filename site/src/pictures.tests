@@ -23,7 +23,8 @@ test "the sieve in hand shows its own wire and holes, judged by its own two size
     expect tab.count(css(".hoop .copper[d='{path}']")) == 1
   }
 
-  for notch, angle in order.hoops[level].angles {
+  for notch, tenths in order.hoops[level].angles {
+    angle = F64(tenths) / 10.0
     expect tab.attribute("Notch {notch + 1}", "transform") == "rotate({angle}) translate(0 -50)"
   }
 

@@ -24,6 +24,12 @@ test "sound sieves leave every bead at its own level, in good time" {
   }
 }
 
+// The top sieve's one way through is 22.004 mm wide, and its amber beads are 22.
+test "beads find a hole that's only a hair wider than they are" {
+  weaves = [[3, 6, 10, 2, 7, 0, 8, 2, 0].list(), orders[8].best_weaves[1]]
+  expect finished(orders[8], weaves, each(0..4)).batch.beads.all(bead => bead.level == bead.lot)
+}
+
 type OrderNumber = Size where it < 10
 
 // Each hoop starts from its best weave, and the extra stretches tighten it as far as the spool
