@@ -1,5 +1,5 @@
 import test_tabs { css, open_tab, role, wait }
-import ./playing { choose_order, status, string_through, wire_count, wire_left }
+import ./playing { choose_order, open_strung, status, string_through, wire_count, wire_left }
 
 with test_tabs
 
@@ -45,6 +45,22 @@ test "two tabs add to the same wire" {
   first.click("Notch 5")
   wait(1s)
   expect wire_left(first) == "193 mm" and wire_left(second) == "193 mm"
+}
+
+// A tab that's frozen, or in the back/forward cache, doesn't hear of other tabs' saves.
+test "a tab that slept doesn't wipe out the sieve that another has strung since" {
+  tab = open_strung(orders[6], [[0, 4], []])
+  tab.hide()
+  tab.store(
+    :local,
+    "logbook",
+    `{"entries":{"loom":{"weaves":[[0,4],[0,3,6]]}},"last_opened":"loom"}`,
+    is_heard: false,
+  )
+  tab.show()
+  string_through(tab, [2])
+  playing.pick_up(tab, 1)
+  expect wire_count(tab) == 2
 }
 
 test "a damaged save can't break the page or overdraw the spool" {
