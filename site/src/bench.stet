@@ -112,7 +112,8 @@ fn save(weaves: [List<Int>]) {
   }
 
   id = @order.id
-  @saved.change(it => it.save_weaves(id, weaves))
+  seen = @logbook.entry(id).weaves
+  @saved.change(it => it.save_weaves(id, weaves, seen))
 }
 
 // An order is filled by its sieves being sound, whatever the beads happened to do.

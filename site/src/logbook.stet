@@ -12,6 +12,10 @@ pub type Logbook { entries: Map<Text, Entry> = Map(), pub readonly last_opened: 
   claim every method except [deliver] {
     every id: Text { @entry(id).best_mm == (old self).entry(id).best_mm }
   }
+  // Nothing but a save can change a weave.
+  claim every method except [save_weaves] {
+    every id: Text { @entry(id).weaves == (old self).entry(id).weaves }
+  }
 
 pub Logbook is Json
 
@@ -25,8 +29,15 @@ pub fn Logbook.entry(self, id: Str) -> Entry { @entries.get(id) else Entry {} }
 
 pub fn Logbook.open(edit self, id: Str) { @last_opened = id }
 
-pub fn Logbook.save_weaves(edit self, id: Str, weaves: [List<Int>]) {
-  claim @entry(id).weaves == weaves
+// `seen` is what the caller takes to be saved. A tab that slept may have missed another's work, and
+// mustn't replace it.
+pub fn Logbook.save_weaves(edit self, id: Str, weaves: [List<Int>], seen: [List<Int>]) {
+  claim if (old self).entry(id).weaves == seen {
+    @entry(id).weaves == weaves
+  } else {
+    identical(self, old self)
+  }
+
   claim every other: Text { other == id or @entry(other) == (old self).entry(other) }
 
   @entries.get_or_insert(id, Entry {}).weaves = weaves

@@ -12,7 +12,7 @@ pub fn open_strung(
 ) -> BrowserTab {
   var logbook = Logbook()
   logbook.open(order.id)
-  logbook.save_weaves(order.id, weaves)
+  logbook.save_weaves(order.id, weaves, seen: [])
   tab = open_blank_tab()
   if wants_less_motion { tab.set_reduced_motion(true) }
   tab.set_frame_rate(10)
