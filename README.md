@@ -39,6 +39,8 @@ It's written in Stet, whose pages are experimental, and it has only been tried i
 - **A refused stretch says why at once,** even during a shake or after one, and leaves the wire, the
   beads and the tally alone. The reason goes when a shake starts or ends, or when the wire, the sieve
   in hand or the order changes.
+- **Tabs share their work.** If a tab slept while another changed its order's wire, its first move
+  isn't made, and shows the newer wire instead.
 - **Three stars** need as little wire as the best weave that a computer search found. A shorter one
   may exist.
 
@@ -56,7 +58,7 @@ circles' centers, except where a row says "true circle". No proof says what a vi
 | Beads held and fallen add up to the batch, size by size | No bead is lost, gained or changed in size, and each size's tally adds up to its count. A shake starts with its order's beads on its stack's top sieve, keeps those beads and sieves throughout, and moves no bead up. (batch, shake) | That the shake on show is of the stack on the bench, which is a `tested claim`, and that the table and both pictures show its tally |
 | The wire is limited | Each stretch costs its length to the nearest millimeter, and together they never cost more than the spool holds. Unpicking, or changing ends, needs no more wire. (hoop, strand, job) | Where the notches are |
 | A stretch is refused only for a reason | No stretch is ever strung twice. A tie succeeds just when the notch is there, the stretch is new and the wire reaches, and then adds just that stretch. Otherwise it changes nothing, and gives the right reason and shortfall. (strand, job) | The words for each reason, and when they come and go |
-| Work that's saved comes back | A job that's restored from its own weaves is the same job. Any other weave is followed from its start, and stops short only at a notch that the restored job would refuse. Saving one order's weaves leaves the other orders alone. (job, logbook) | The JSON and the browser's storage, a second tab, and Undo |
+| Work that's saved comes back | A job that's restored from its own weaves is the same job. Any other weave is followed from its start, and stops short only at a notch that the restored job would refuse. A save replaces an order's weaves just when they're the ones that its caller says it saw, and leaves the other orders alone. No other change to a logbook touches a weave. (job, logbook) | The JSON and the browser's storage, a second tab, and Undo |
 | Spare wire earns stars | Three go to as little wire as the best weave takes, two to anything up to halfway from there to the whole spool, and one to the rest of the spool. (rating) | That each order's best weave fills it, and the stars that are drawn |
 
 Two things are checked at run time, on every call: that the sieves which the bench has measured have

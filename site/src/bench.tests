@@ -49,7 +49,8 @@ test "two tabs add to the same wire" {
 
 // A tab that's frozen, or in the back/forward cache, doesn't hear of other tabs' saves.
 test "a tab that slept doesn't wipe out the sieve that another has strung since" {
-  tab = open_strung(orders[6], [[0, 4], []])
+  tab = open_strung(orders[6], [[0], []])
+  string_through(tab, [5])
   tab.hide()
   tab.store(
     :local,
@@ -58,9 +59,14 @@ test "a tab that slept doesn't wipe out the sieve that another has strung since"
     is_heard: false,
   )
   tab.show()
-  string_through(tab, [2])
+  tab.press_in("Notch 2", each("enter", "ctrl+z", "c"))
   playing.pick_up(tab, 1)
-  expect wire_count(tab) == 2
+  expect wire_count(tab) == 2 and wire_left(tab) == "1006 mm" and tab.is_disabled("Undo")
+  expect tab.is_disabled("Redo")
+
+  // That move only brought the tab up to date, and the next one counts.
+  string_through(tab, [1])
+  expect wire_count(tab) == 3
 }
 
 test "a damaged save can't break the page or overdraw the spool" {

@@ -40,6 +40,7 @@ pub fn Logbook.save_weaves(edit self, id: Str, weaves: [List<Int>], seen: [List<
 
   claim every other: Text { other == id or @entry(other) == (old self).entry(other) }
 
+  if @entry(id).weaves != seen { return }
   @entries.get_or_insert(id, Entry {}).weaves = weaves
 }
 
