@@ -63,3 +63,14 @@ test "Undo can't wipe out what another tab has strung" {
   wait(1s)
   expect first.is_disabled("Undo") and wire_count(first) == 2
 }
+
+test "Clear can still be undone after another tab has opened a different order" {
+  (first, second) = (open_tab("/"), open_tab("/"))
+  string_through(first, [1, 4, 2])
+  first.click("Clear")
+  wait(1s)
+  choose_order(second, 2)
+  wait(1s)
+  first.press("ctrl+z")
+  expect wire_count(first) == 2
+}
