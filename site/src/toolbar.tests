@@ -1,5 +1,5 @@
-import test_tabs { css, open_tab, role, wait }
-import ./playing { choose_order, status, string_through, wire_count, wire_left }
+import test_tabs { BrowserTab, css, open_tab, role, wait }
+import ./playing { choose_order, shake_out, status, string_through, wire_count, wire_left }
 
 with test_tabs
 
@@ -73,4 +73,47 @@ test "Clear can still be undone after another tab has opened a different order" 
   wait(1s)
   first.press("ctrl+z")
   expect wire_count(first) == 2
+}
+
+type Errand = open_this_order | open_another | tie | unpick | shake
+
+fn run_errand(tab: BrowserTab, errand: Errand) {
+  match errand {
+    :open_this_order => choose_order(tab, 1)
+    :open_another => choose_order(tab, 2)
+    :tie => string_through(tab, [3])
+    :unpick => tab.press("backspace")
+    :shake => shake_out(tab)
+  }
+}
+
+test "Undo and a refusal last until another tab changes this order's wire" (errands: [Errand; 3]) {
+  set_time_limit(120s)
+  (first, second) = (open_tab("/"), open_tab("/"))
+  string_through(first, [1, 3, 5, 1, 4, 2, 5])
+  wait(1s)
+  var is_untouched = true
+  for errand in errands {
+    run_errand(second, errand)
+    wait(1s)
+    if wire_count(first) != 5 { is_untouched = false }
+    expect first.is_enabled("Undo") == is_untouched
+    expect (status(first) == "The wire is 68 mm too short to reach that notch.") == is_untouched
+  }
+}
+
+test "a tab that slept through another order's changes keeps its Undo" {
+  tab = open_tab("/")
+  string_through(tab, [1, 4])
+  tab.store(
+    :local,
+    "logbook",
+    `{"entries":{"curtain":{"weaves":[[0,3]]},"floats":{"weaves":[[0,4]]}}}`,
+    is_heard: false,
+  )
+  tab.click("Clear")
+  wait(1s)
+  expect wire_count(tab) == 0
+  tab.press("ctrl+z")
+  expect wire_count(tab) == 1
 }
