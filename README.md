@@ -40,7 +40,8 @@ It's written in Stet, whose pages are experimental, and it has only been tried i
   beads and the tally alone. The reason goes when a shake starts or ends, or when the wire, the sieve
   in hand or the order changes.
 - **Tabs share their work.** If a tab slept while another changed its order's wire, its first move
-  isn't made, and shows the newer wire instead.
+  isn't made, and shows the newer wire instead. Undo lasts until the page is reloaded, another order
+  is opened in this tab, or another tab changes this order's wire.
 - **Three stars** need as little wire as the best weave that a computer search found. A shorter one
   may exist.
 

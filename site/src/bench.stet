@@ -13,7 +13,7 @@ import ./stack { Stack }
 import ./strand { Refusal, Strand }
 
 // The weaves are kept only here, so every tab shows the same ones.
-live saved = storage.slot("logbook", Logbook(), on.outside_change: forget_steps())
+live saved = storage.slot("logbook", Logbook(), on.outside_change: hear_other_tab())
 
 pub var order_number = orders.find_where(order => order.id == @saved.value.last_opened) else 0
 pub var level = 0
@@ -27,6 +27,9 @@ pub var history = History<List<List<Int>>>.new()
 pub live logbook = @saved.value
 pub live order = orders[@order_number]
 pub live job = Job.restore(@order, @logbook.entry(@order.id).weaves)
+
+// The weaves as this tab last left or found them, which its steps and its refusal are about.
+var known_weaves = @job.weaves()
 
 pub live sieves: List<Sieve> = if @job.strands.size == 1 {
   [@top_sieve]
@@ -53,8 +56,8 @@ pub live dropped = @order.lots[@level + 1]
 pub fn open_order(number: Size) {
   if number == @order_number { return }
   pick_up(0)
-  forget_steps()
   @order_number = number
+  forget_steps()
   id = @order.id
   @saved.change(it => it.open(id))
 }
@@ -114,6 +117,9 @@ fn save(weaves: [List<Int>]) {
   id = @order.id
   seen = @logbook.entry(id).weaves
   @saved.change(it => it.save_weaves(id, weaves, seen))
+
+  // This comes last, since a change first reports any save that this tab had missed.
+  @known_weaves = @job.weaves()
 }
 
 // An order is filled by its sieves being sound, whatever the beads happened to do.
@@ -128,7 +134,13 @@ pub fn stars_earned(order: Order) -> Int {
   rating.stars_for(order, @logbook.entry(order.id).best_mm else return 0)
 }
 
+// Undo mustn't erase another tab's work, but most of what that tab saves leaves this wire alone.
+fn hear_other_tab() {
+  if @job.weaves() != @known_weaves { forget_steps() }
+}
+
 fn forget_steps() {
+  @known_weaves = @job.weaves()
   @history.clear()
   forget_refusal()
 }

@@ -87,13 +87,14 @@ fn run_errand(tab: BrowserTab, errand: Errand) {
   }
 }
 
-test "Undo and a refusal last until another tab changes this order's wire" (errands: [Errand; 3]) {
+test "Undo and a refusal last until another tab changes this order's wire" {
   set_time_limit(120s)
   (first, second) = (open_tab("/"), open_tab("/"))
+  for tab in [first, second] { tab.set_frame_rate(4) }
   string_through(first, [1, 3, 5, 1, 4, 2, 5])
   wait(1s)
   var is_untouched = true
-  for errand in errands {
+  for errand in [each(Errand.all), each(Errand.all)] {
     run_errand(second, errand)
     wait(1s)
     if wire_count(first) != 5 { is_untouched = false }
