@@ -28,3 +28,11 @@ test "a hint for one hoop gives nothing away about the next" {
   choose_order(tab, 1)
   expect tab.count(css(".chalk")) == 0
 }
+
+test "Hint chalks in a stretch after a shake has failed" {
+  tab = open_tab("/")
+  string_through(tab, [1, 4])
+  shake_out(tab)
+  tab.click("Hint")
+  expect tab.count(css(".chalk")) == 1
+}
