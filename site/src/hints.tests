@@ -1,5 +1,6 @@
 import test_tabs { css, open_tab }
-import ./playing { choose_order, shake_out, string_through, wire_count }
+import ./order_book { orders }
+import ./playing { choose_order, open_strung, shake_out, string_through, wire_count }
 
 with test_tabs
 
@@ -35,4 +36,16 @@ test "Hint chalks in a stretch after a shake has failed" {
   shake_out(tab)
   tab.click("Hint")
   expect tab.count(css(".chalk")) == 1
+}
+
+// This weave has none of the best one's first stretches, so each that's named needs its chalk.
+test "the chalk shows each stretch that the hint names, except while the beads are moving" {
+  set_time_limit(120s)
+  tab = open_strung(orders[0], [[1, 4]])
+  var hint_count = 0
+  for key in [each("h", "s"), each("h", "s"), each("h", "s", "e"), "h"] {
+    tab.press(key)
+    if key == "h" { hint_count += 1 }
+    expect tab.count(css(".chalk")) == if tab.is_visible("Skip") { 0 } else { hint_count }
+  }
 }
