@@ -44,7 +44,7 @@ pub view HoopInHand() {
           only_leaks={shaker.shake is not none}
         />
       }
-      if shaker.shake is none { <ChalkLines/> }
+      if not shaker.is_shaking { <ChalkLines/> }
       if bench.strand.loose_end() is some(end) { <NextStretch end={end}/> }
       for notch in 0..bench.strand.hoop.angles.size {
         <Notch notch={notch} angle={bench.strand.hoop.degrees(notch)}/>
