@@ -48,6 +48,16 @@ test "aiming warns of a notch that's out of reach, and of one that would unpick"
   expect tab.texts(css(".proposal")) == ["Unpick"]
 }
 
+test "a click just inside the rim strings the stretch that's on offer" {
+  tab = open_tab("/")
+  string_through(tab, [1])
+  point_to(tab, 0.0, 41.0)
+  expect tab.texts(css(".proposal")) == ["100 mm"]
+  tab.pointer_down()
+  tab.pointer_up()
+  expect wire_left(tab) == "380 mm"
+}
+
 test "a finger can drag or tap, and a second finger or a canceled touch strings nothing" {
   tab = open_blank_tab()
   tab.add_touch_screen()
