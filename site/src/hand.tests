@@ -1,5 +1,5 @@
 import test_tabs { BrowserTab, css, open_blank_tab, open_tab }
-import ./playing { status, string_through, wire_count, wire_left }
+import ./playing { choose_order, status, string_through, wire_count, wire_left }
 
 with test_tabs
 
@@ -56,6 +56,27 @@ test "a click just inside the rim strings the stretch that's on offer" {
   tab.pointer_down()
   tab.pointer_up()
   expect wire_left(tab) == "380 mm"
+}
+
+// The last order's top hoop has the closest notches, so the pointer can be near two at once.
+test "wherever the pointer is, a click ties the notch that's lit and no other" {
+  set_time_limit(120s)
+  tab = open_tab("/")
+  choose_order(tab, 10)
+  distance = each(40.0, 43.0, 50.0, 59.0)
+  var lit_count = 0
+  for degrees in -12..48 by 4 {
+    angle = F64(degrees).to_radians()
+    point_to(tab, distance * angle.sin(), -distance * angle.cos())
+    lit = tab.texts(css(".notch.aimed"))
+    lit_count += lit.size
+    tab.pointer_down()
+    tab.pointer_up()
+    expect tab.texts(css(".notch.used")) == lit
+    tab.press("c")
+  }
+
+  expect 0 < lit_count < 15
 }
 
 test "a finger can drag or tap, and a second finger or a canceled touch strings nothing" {
