@@ -3,6 +3,7 @@ import widgets/shortcuts
 import widgets/tooltips
 import ./bead_picture { GlassColors }
 import ./bench
+import ./hand
 import ./help { Help }
 import ./hints { ChalkNote }
 import ./hoop_view { HoopInHand }
@@ -23,6 +24,7 @@ view Page() {
     on.keydown={
       if @listener.press(event, toolbar.commands) is some(tool) { toolbar.use_tool(tool) }
     }
+    on.keydown.escape={hand.let_go()}
   >
     <GlassColors/>
     <header>

@@ -2,7 +2,7 @@
 import ./bench
 import ./vector { Vector }
 
-// How near a notch the pointer has to be to aim at it.
+// How near a notch the pointer has to be to aim at it, or to tie the wire there.
 const reach_mm = 11.0
 
 data Drag { pointer_id: Int, from: Int }
@@ -22,8 +22,9 @@ fn notch_near(position: Vector) -> Int? {
 }
 
 // A press ties the wire at once, so a click and the start of a drag are the same thing.
-pub fn press(notch: Int, pointer_id: Int) {
+pub fn press(position: Vector, pointer_id: Int) {
   if @drag is some(drag) and drag.pointer_id != pointer_id { return }
+  notch = notch_near(position) else return
   bench.tie(notch)
   if bench.strand.loose_end() == notch { @drag = Drag { pointer_id, from: notch } }
 }

@@ -29,6 +29,32 @@ test "a drag that's dropped in the middle, or ended by Escape, strings nothing" 
   expect status(tab) == "Now choose another notch to stretch the wire to."
 }
 
+test "a drag from just inside the rim ends with Escape, or when it's dropped off the picture" {
+  tab = open_tab("/")
+  point_to(tab, 0.0, -41.0)
+  tab.pointer_down()
+  if each(true, false) {
+    point_to(tab, 0.0, 50.0)
+    tab.press("escape")
+  } else {
+    point_to(tab, 75.0, 0.0)
+    tab.pointer_up()
+    point_to(tab, 0.0, 0.0)
+    tab.pointer_down()
+    point_to(tab, 0.0, 50.0)
+  }
+
+  tab.pointer_up()
+  expect status(tab) == "Now choose another notch to stretch the wire to."
+}
+
+test "the keys carry on from a notch that was clicked" {
+  tab = open_tab("/")
+  tab.click("Notch 3")
+  tab.press("right")
+  expect tab.is_focused("Notch 4") and tab.texts(css(".proposal")) == ["50 mm"]
+}
+
 test "a drag whose wire is undone on the way strings nothing" {
   tab = open_tab("/")
   drag_across(tab)

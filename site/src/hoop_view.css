@@ -5,7 +5,9 @@
 /* A finger on the hoop drags the wire, and not the page. */
 .hoop { touch-action: pinch-zoom }
 
-.notch { cursor: pointer; outline: none }
+.hoop:has(.aimed) { cursor: pointer }
+
+.notch { outline: none }
 .notch .reach { fill: transparent }
 .notch .cut { fill: var(--cloth) }
 .notch .tail { stroke: none; stroke-width: 0.9; stroke-linecap: round }

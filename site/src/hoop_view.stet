@@ -23,6 +23,7 @@ pub view HoopInHand() {
     viewBox="{-picture_mm / 2.0} {-picture_mm / 2.0} {picture_mm} {picture_mm}"
     role="group"
     aria-label="The hoop"
+    on.pointerdown={if event.button == 0 { hand.press(position_of(event), event.id) }}
     on.pointermove={hand.move_to(position_of(event), event.id)}
     on.pointerup={hand.release(position_of(event), event.id)}
     on.pointerleave={hand.leave()}
@@ -96,8 +97,8 @@ fn walk_rim(event: KeyEvent, from: Int) {
   hand.aim_by_key(notch)
 }
 
-// It's drawn at the top of the hoop, and turned into place. Its empty pointermove handler makes a
-// drag follow the pointer off the picture. A click with no count comes from a screen reader.
+// It's drawn at the top of the hoop, and turned into place. The hoop hears the pointer for it, and
+// a click with no count comes from a screen reader.
 view Notch(notch: Int, angle: F64) {
   live is_loose_end = bench.strand.loose_end() == notch
 
@@ -113,13 +114,10 @@ view Notch(notch: Int, angle: F64) {
     aria-label="Notch {notch + 1}"
     aria-current={@is_loose_end}
     tabindex={if notch == (bench.strand.loose_end() else 0) { 0 } else { -1 }}
-    on.pointerdown={if event.button == 0 { hand.press(notch, event.id) }}
-    on.pointermove={}
     on.click={if event.click_count == 0 { bench.tie(notch) }}
     on.keydown={walk_rim(event, notch)}
     on.keydown.enter={bench.tie(notch)}
     on.keydown.space.prevent={bench.tie(notch)}
-    on.keydown.escape={hand.let_go()}
     on.blur={hand.stop_aiming_at(notch)}
   >
     <circle class="reach" cy="-2" r="8.5"/>
