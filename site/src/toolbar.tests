@@ -90,7 +90,6 @@ fn run_errand(tab: BrowserTab, errand: Errand) {
 test "Undo and a refusal last until another tab changes this order's wire" {
   set_time_limit(120s)
   (first, second) = (open_tab("/"), open_tab("/"))
-  for tab in [first, second] { tab.set_frame_rate(4) }
   string_through(first, [1, 3, 5, 1, 4, 2, 5])
   wait(1s)
   var is_untouched = true
