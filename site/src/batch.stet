@@ -85,6 +85,9 @@ pub fn Batch.tally(self, lot: Size) -> List<Int> {
 
 // How many of the beads that a sieve should have kept are below it.
 pub fn Batch.escaped(self, level: Size) -> Size {
+  spec not_fallen = @beads.count(bead => bead.lot == level and bead.level <= level)
+  claim if @lots.get(level) is some(lot) { result + not_fallen == lot.count }
+
   @beads.count(bead => bead.lot == level and bead.level > level)
 }
 

@@ -13,7 +13,11 @@ pub fn Hoop.evenly_notched(count: Int) -> Hoop {
   Hoop.notched_at(List.filled_by(count, i => (360 * i + count / 2) / count))
 }
 
-pub fn Hoop.has(self, notch: Int) -> Bool { 0 <= notch < @angles.size }
+pub fn Hoop.has(self, notch: Int) -> Bool {
+  claim result == (@angles.get(notch) is not none)
+
+  0 <= notch < @angles.size
+}
 
 pub fn Hoop.degrees(self, notch: Int) -> F64 {
   require @has(notch)
@@ -35,6 +39,7 @@ fn scaled(fraction: F64) -> Coordinate {
 
 pub fn Hoop.wire(self, from: Int, to: Int) -> Wire {
   require @has(from) and @has(to)
+  claim result.from == @point(from) and result.to == @point(to)
   claim never panics
 
   Wire { from: @point(from), to: @point(to) }

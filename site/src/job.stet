@@ -87,6 +87,12 @@ pub fn Job.weaves(self) -> List<List<Int>> { @strands.map(strand => strand.notch
 pub fn Job.used_mm(self) -> Int { total_mm(@strands) }
 pub fn Job.left_mm(self) -> Int { @order.spool_mm - @used_mm() }
 
+// Records and stars go by the wire that's used, so it has to count every stretch on every hoop.
+pub proof fn every_stretch_is_counted(job: Job) {
+  claim job.used_mm() == job.strands.sum(strand => strand.wires().sum(wire => length_mm(wire)))
+  claim job.used_mm() + job.left_mm() == job.order.spool_mm and job.left_mm() >= 0
+}
+
 // Whether what's left on the spool could make any new stretch on this hoop, from either end.
 pub fn Job.can_extend(self, level: Int) -> Bool {
   strand = @strands[level]
