@@ -16,6 +16,17 @@ It's written in Stet, whose pages are experimental, and it has only been tried i
     stet test --thorough --scripts    # runs the tests (needs Chromium)
     stet release                      # writes the site to site/dist
 
+## Questions for the owner
+
+- **Should the weave that set a record be kept?** Only its length is. Someone who clears a hoop, and
+  then opens another order or reloads, can't get that weave back. It could be saved with the record.
+- **Should a record be checked when it's read?** It's taken on trust, even if it's more than the
+  spool holds, or came from a sieve that would now be called leaky. Checking it needs its weave.
+- **Should a damaged save be reported?** If any part can't be read, all ten orders start afresh with
+  no message, and the old text is kept under `logbook.unread`. The sound orders could be rescued.
+- **Must work outlast a browser that's killed?** That can lose a minute of moves. Stet's `:unsent`
+  storage would keep them, but the saves that people have now would need moving there.
+
 ## What the brief left open
 
 - **Must every hole pass the small beads?** No. Wires that cross always leave slivers, so a sieve is
@@ -55,11 +66,11 @@ circles' centers, except where a row says "true circle". No proof says what a vi
 | A bead passes a hole only if its circle fits inside it | A bead goes down a level just when its circle fits at the place that's tried. A circle that fits has no wire inside it, and doesn't cross the rim. No bead is ever below a sieve that has no room for it. (batch, geometry) | That the animation shows a bead at its true size, falling at that same place, and that a shake ends and gets all the small beads through |
 | The page finds the largest circle in each hole | Every circle that's listed fits, in its own hole. No circle of 1 mm or more fits anywhere unless its hole is listed with one that's at least as wide. The search ends. No true circle is 0.115 mm wider than its hole's listed one, of which 0.1 mm is the rounding down. (survey, patch, true_circle) | That the circles, colors and flags are drawn from its answer |
 | A sieve is judged on all its holes | It's called leaky just when there's somewhere that a kept bead fits, and each such hole is counted once. It's called sound just when there isn't, and the next size fits somewhere. It's always called leaky if a true circle 0.015 mm wider than the bead fits. (sieve, true_circle) | That in the ten orders, neither that last 0.015 mm nor the rounding of the notches changes any verdict. The test goes through every hole that's so close |
-| A lucky shake can't fill an order | A new logbook has no records, and a delivery is the only change to one that touches them. It fills the order just when every hoop's wire leaves no room for its own size and room for the next, and it keeps the least wire. No shake of such a stack takes a bead below its own level. (logbook, stack, shake) | That the page delivers when a shake ends and not before, and that the line under the hoop agrees. A record that's read from the browser is taken on trust |
+| A lucky shake can't fill an order | A new logbook has no records, and a delivery is the only change to one that touches them. It fills the order just when every hoop's wire leaves no room for its own size and room for the next, and it keeps the least wire. No shake of such a stack takes a bead below its own level. (logbook, stack, shake) | That the page delivers when a shake ends and not before, and that the line under the hoop agrees. A record that's read from the browser is taken on trust, and no claim stops the page from replacing the whole logbook |
 | Beads held and fallen add up to the batch, size by size | No bead is lost, gained or changed in size, and each size's tally adds up to its count. A shake starts with its order's beads on its stack's top sieve, keeps those beads and sieves throughout, and moves no bead up. (batch, shake) | That the shake on show is of the stack on the bench, which is a `tested claim`, and that the table and both pictures show its tally |
-| The wire is limited | Each stretch costs its length to the nearest millimeter, and together they never cost more than the spool holds. Unpicking, or changing ends, needs no more wire. (hoop, strand, job) | Where the notches are |
+| The wire is limited | Each stretch costs its length to the nearest millimeter. The wire that's used counts every stretch on every hoop, and is never more than the spool holds. Unpicking, or changing ends, needs no more wire. (hoop, strand, job) | Where the notches are, and when the page says that the wire can go no further |
 | A stretch is refused only for a reason | No stretch is ever strung twice. A tie succeeds just when the notch is there, the stretch is new and the wire reaches, and then adds just that stretch. Otherwise it changes nothing, and gives the right reason and shortfall. (strand, job) | The words for each reason, and when they come and go |
-| Work that's saved comes back | A job that's restored from its own weaves is the same job. Any other weave is followed from its start, and stops short only at a notch that the restored job would refuse. A save replaces an order's weaves just when they're the ones that its caller says it saw, and leaves the other orders alone. No other change to a logbook touches a weave. (job, logbook) | The JSON and the browser's storage, a second tab, and Undo |
+| Work that's saved comes back | A job that's restored from its own weaves is the same job. Any other weave is followed from its start, and stops short only at a notch that the restored job would refuse. A save replaces an order's weaves just when they're the ones that its caller says it saw, and leaves the other orders alone. No other change to a logbook touches a weave. (job, logbook) | The JSON and the browser's storage, a second tab, that the page passes the weaves that it saw, and Undo |
 | Spare wire earns stars | Three go to as little wire as the best weave takes, two to anything up to halfway from there to the whole spool, and one to the rest of the spool. (rating) | That each order's best weave fills it, and the stars that are drawn |
 
 Two things are checked at run time, on every call: that the sieves which the bench has measured have
