@@ -16,16 +16,60 @@ It's written in Stet, whose pages are experimental, and it has only been tried i
     stet test --thorough --scripts    # runs the tests (needs Chromium)
     stet release                      # writes the site to site/dist
 
-## Questions for the owner
+## Orders of your own
 
-- **Should the weave that set a record be kept?** Only its length is. Someone who clears a hoop, and
-  then opens another order or reloads, can't get that weave back. It could be saved with the record.
-- **Should a record be checked when it's read?** It's taken on trust, even if it's more than the
-  spool holds, or came from a sieve that would now be called leaky. Checking it needs its weave.
-- **Should a damaged save be reported?** If any part can't be read, all ten orders start afresh with
-  no message, and the old text is kept under `logbook.unread`. The sound orders could be rescued.
-- **Must work outlast a browser that's killed?** That can lose a minute of moves. Stet's `:unsent`
-  storage would keep them, but the saves that people have now would need moving there.
+"New order" writes one, and "Share" passes it on in a link. These rules always hold:
+
+- An own order's best weave fills it, wherever it came from, and never gets longer.
+- No link fills an order, or changes anyone's wire or record.
+- In every order that can be made, a hole passes each of its sieve's two sizes just when that bead
+  truly fits.
+
+**An order has** a title of 1 to 40 characters once it's trimmed, two or three sizes of bead, a hoop
+of 6, 8, 9, 10 or 12 even notches for each sieve, and a spool of 200 to 3000 mm. Each size is a whole
+8 to 40 mm, is smaller than the last, and has 1 to 20 beads. Count × width × width, summed over the
+sizes, is 6000 at most. Characters are Unicode code points, and titles are compared exactly. Nothing
+checks that an order can be filled.
+
+**Six pairs of hoop and size are refused,** where that hoop has to keep or drop that size. Each
+allows a hole that the bead truly fits, with too little to spare for the grid to find. Turning the
+hoop doesn't cure any of them. The form names the nearest sizes that the order's hoops can judge.
+
+| Notches | Sizes refused | The hole that's misjudged |
+|-|-|-|
+| 6 | None | |
+| 8 | 19 mm | 19.004 mm |
+| 9 | 25 mm | Exactly 25 mm |
+| 10 | 13, 20 and 25 mm | 13.004, 20.003 and exactly 25 mm |
+| 12 | 25 mm | Exactly 25 mm |
+
+- **Orders with the same title, beads, hoops and spool are one order.** Writing it again opens it,
+  even for a player who has the full 20. Any other is then refused, from the form or a link.
+- **The best weave** is set by the first fill, and replaced by a fill or a link with less wire. Until
+  there is one, there are no star targets, Hint or Share. When it changes, any chalk is rubbed out.
+- **"Next order" and the closing thanks go by the ten alone.** From an own order, the next is the
+  first of the ten that's unfilled.
+- **Delete** removes an order with its wire, record and best weave, and any tab that had it in hand
+  goes to order 1. A move or a shake in a tab that slept through that doesn't bring it back.
+- **A link** has the order and its best weave after its `#`, so no server sees them. Whatever follows
+  a `#` is taken for a link, and leaves the address whether it's accepted or refused. It's refused if
+  it can't be read, if the form would refuse its order, or if its weave can't be strung whole or
+  doesn't fill the order. That holds even if the player has the order already.
+- **Own orders are saved apart from the ten,** under `shelf`, and their limits and best weaves are
+  checked whenever that's read. If it's damaged, they start afresh as the ten would, the old text is
+  kept under `shelf.unread`, and the ten are untouched.
+
+## What the owner has decided
+
+- **The weave that set a record isn't kept,** but only its length, unless it's an own order's best.
+  Someone who clears a hoop, and then opens another order or reloads, can't get that weave back.
+- **A record isn't checked when it's read.** It's taken on trust, even if it's more than the spool
+  holds, or came from a sieve that would now be called leaky.
+- **A damaged save isn't reported.** If any part can't be read, all ten orders start afresh with no
+  message, and the old text is kept under `logbook.unread`.
+- **Work needn't outlast a browser that's killed,** which can lose a minute of moves.
+- **A stack's third size may be held by a hole that has under 0.003 mm to spare.** That changes no
+  color and no verdict.
 
 ## What the brief left open
 
@@ -37,8 +81,7 @@ It's written in Stet, whose pages are experimental, and it has only been tried i
   chink under 1 mm isn't counted as a hole. The smallest bead is 8 mm.
 - **No order may allow a hole that the grid misjudges.** A hole has to pass each of the two sizes
   that its sieve tells apart just when that bead truly fits. If a new hoop or bead fails
-  close_calls.tests, turn the hoop a little. A stack's third size may still be held by a hole that
-  has under 0.003 mm to spare, which changes no color and no verdict.
+  close_calls.tests, turn the hoop a little.
 - **A notch can be used again, but the same stretch can't be strung twice.** Going back to the last
   notch unpicks it. Each stretch costs its length to the nearest millimeter, and stacked hoops share
   a spool.
@@ -53,8 +96,8 @@ It's written in Stet, whose pages are experimental, and it has only been tried i
 - **Tabs share their work.** If a tab slept while another changed its order's wire, its first move
   isn't made, and shows the newer wire instead. Undo lasts until the page is reloaded, another order
   is opened in this tab, or another tab changes this order's wire.
-- **Three stars** need as little wire as the best weave that a computer search found. A shorter one
-  may exist.
+- **Three stars** need as little wire as the best weave that's known. For the ten, a computer search
+  found it, and a shorter one may exist.
 
 ## The rules, and what's proved
 
