@@ -1,4 +1,5 @@
-// Wires, an order and stacks that several files' tests use.
+// Wires, orders and stacks that several files' tests use.
+import ./design { Beads, Design, Draft }
 import ./geometry { Point, Wire }
 import ./hoop { Hoop }
 import ./job { Job }
@@ -50,3 +51,12 @@ pub fn stack_of(order: Order, weaves: [List<Int>]) -> Stack {
   job = Job.restore(order, weaves)
   Stack(job, job.strands.map(strand => Sieve(strand.wires())))
 }
+
+// Each size is given as its count and its width.
+pub fn draft_of(title: Str, sizes: [(Int, Int)], hoops: [Int], spool_mm: Int) -> Draft {
+  Draft { title, beads: sizes.map(((count, mm)) => Beads { count, mm }), hoops, spool_mm }
+}
+
+pub fn buttons(title: Str = "Buttons") -> Design { draft_of(title, [(3, 36), (9, 12)], [8], 400) }
+
+pub fn three_sizes() -> Design { draft_of("Three", [(2, 32), (4, 23), (12, 10)], [8, 9], 1000) }

@@ -1,4 +1,5 @@
 // What a customer asks for: a mixed batch to sort, and the hoops and the wire to do it with.
+import ./design { Design }
 import ./geometry { Width }
 import ./hoop { Hoop }
 import ./survey { narrowest_hole }
@@ -29,6 +30,10 @@ pub data Order {
   lots: List<Lot>,
   hoops: List<Hoop>,
   spool_mm: Size,
-  // The notches of the shortest weave that's known for each hoop.
+  // The notches of the shortest weave that's known for each hoop. It's empty if none is known.
   best_weaves: List<List<Int>>,
-} where 1 <= hoops.size <= 2 and lots.size == hoops.size + 1 and best_weaves.size == hoops.size
+  // What the player wrote, if this is an order of their own.
+  design: Design? = none,
+} where 1 <= hoops.size <= 2
+  and lots.size == hoops.size + 1
+  and (best_weaves.is_empty() or best_weaves.size == hoops.size)
