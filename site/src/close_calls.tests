@@ -1,12 +1,14 @@
 // The grid can miss a hole that's only just wider than a bead (see true_circle), and rounding the
 // notches can widen or narrow one. These tests go through every such hole that an order allows.
 // They measure in floats, from the notches' exact places, and share no geometry with the page.
-import ./geometry { sides }
+import ./design { can_judge }
+import ./geometry { Circle, fits, sides }
 import ./helpers
 import ./hoop { Hoop }
 import ./job { Job }
 import ./order_book { orders }
 import ./sieve { Sieve, judge_stack }
+import ./strand { Strand }
 import ./vector { Vector }
 
 // The survey is proved to miss less than 0.015 mm, and hoop.tests shows that rounding moves each of
@@ -144,16 +146,70 @@ test "each hole that an order allows passes a bead just when the bead truly fits
     for lot in order.lots[level..level + 2] {
       bead_mm = F64(lot.width) / 10.0
       for disc in largest_circles(chords, bead_mm - doubt_mm, bead_mm + doubt_mm) {
-        if 2.0 * disc.radius >= bead_mm - slack_mm {
-          expect surveyed_width(hoop, tightest_weave(chords, disc), disc.center) >= lot.width
-        } else {
-          weave = loosest_weave(chords, disc)
-          expect (surveyed_width(hoop, weave, disc.center) >= lot.width)
-            == truly_passes(weave, disc.center, bead_mm)
-        }
+        expect_judged_truly(hoop, chords, disc, lot.width)
       }
     }
   }
+}
+
+fn expect_judged_truly(hoop: Hoop, chords: [Chord], disc: Disc, width: Int) {
+  bead_mm = F64(width) / 10.0
+  if 2.0 * disc.radius >= bead_mm - slack_mm {
+    expect surveyed_width(hoop, tightest_weave(chords, disc), disc.center) >= width
+  } else {
+    weave = loosest_weave(chords, disc)
+    expect (surveyed_width(hoop, weave, disc.center) >= width)
+      == truly_passes(weave, disc.center, bead_mm)
+  }
+}
+
+test "each hole that an own order allows passes a bead just when the bead truly fits" {
+  set_time_limit(120s)
+  notches = each(6, 8, 9, 10, 12)
+  hoop = Hoop.evenly_notched(notches)
+  chords = chords_of(hoop)
+
+  // Where more than three wires touch a circle, it's listed many times over.
+  var seen = Set<Text>()
+  for disc in largest_circles(chords, 8.0 - doubt_mm, 40.0 + doubt_mm) {
+    mm = (2.0 * disc.radius).round().to_int() else panic("no circle is that wide")
+    if (2.0 * disc.radius - F64(mm)).abs() > doubt_mm or not can_judge(notches, mm) { continue }
+    name = [disc.center.x, disc.center.y, disc.radius].map(part => part.to_fixed(7)).join(" ")
+    if not seen.add(name) { continue }
+
+    // The survey is proved to find any circle that fits, so this saves most of the slowest ones.
+    wires = tightest_weave(chords, disc).map(chord => hoop.wire(chord.from, chord.to))
+    if 2.0 * disc.radius >= F64(mm)
+        and fits(wires, Circle { center: disc.center.nearest_point(), width: mm * 10 }) {
+      continue
+    }
+
+    expect_judged_truly(hoop, chords, disc, mm * 10)
+  }
+}
+
+// For each pair that the form refuses, this has a weave that anyone could string.
+const misjudged_weaves: List<(Int, Int, List<Int>)> = [
+  (8, 19, [0, 3, 5, 2]),
+  (9, 25, [1, 4]),
+  (10, 13, [2, 7, 3, 0, 4]),
+  (10, 20, [0, 4, 1, 6]),
+  (10, 25, [3, 1, 0, 4]),
+  (12, 25, [11, 6, 2, 1, 7]),
+]
+
+test "no pair of hoop and size is refused unless it would be misjudged" {
+  (notches, mm) = (each(6, 8, 9, 10, 12), each(8..=40))
+  if can_judge(notches, mm) { return }
+  (_, _, stops) =
+    misjudged_weaves.first_where(row => row.0 == notches and row.1 == mm) else panic("needless")
+  var strand = Strand(Hoop.evenly_notched(notches))
+  for stop in stops { strand = strand.tied_to(stop) }
+  weave = chords_of(strand.hoop).filter(chord => strand.joins(chord.from, chord.to))
+  expect largest_circles(weave, F64(mm), F64(mm) + doubt_mm).any(disc => {
+    truly_passes(weave, disc.center, F64(mm))
+      and surveyed_width(strand.hoop, weave, disc.center) < mm * 10
+  })
 }
 
 // Each of these has one hole less than 0.01 mm wider than the bead, and used to fill its order.

@@ -35,7 +35,36 @@ pub type Flaw =
   | count(lot: Size)
   | too_bulky(bulk: Int)
   | notches(level: Size)
+  | too_close(lot: Size, level: Size)
   | spool
+
+// These hoops allow a hole that the bead truly fits, with too little to spare for the grid to find.
+// close_calls.tests shows that each of these pairs is misjudged, and that no other is.
+pub table can_judge(notches: Int, mm: Int) -> Bool {
+  8             | 19       => false
+  10            | 13 or 20 => false
+  9 or 10 or 12 | 25       => false
+  _             | _        => true
+}
+
+// The first hoop that has to keep or drop this lot, and couldn't judge it if it were `mm` wide.
+fn misjudging_level(hoops: [Int], lot: Size, mm: Int) -> Size? {
+  for level, notches in hoops {
+    if lot - 1 <= level <= lot and not can_judge(notches, mm) { return level }
+  }
+
+  none
+}
+
+// The one or two widths nearest to this lot's that all of its hoops can judge.
+pub fn nearest_widths(draft: Draft, lot: Size) -> List<Int> {
+  widths = List
+    .filled_by(widest_mm - narrowest_mm + 1, i => narrowest_mm + i)
+    .filter(mm => misjudging_level(draft.hoops, lot, mm) is none)
+  typed_mm = draft.beads[lot].mm
+  least_gap = widths.map(mm => (mm - typed_mm).abs()).min()
+  widths.filter(mm => least_gap == (mm - typed_mm).abs())
+}
 
 // The limits as the owner gave them.
 spec fn is_allowed(draft: Draft) -> Bool {
@@ -46,6 +75,9 @@ spec fn is_allowed(draft: Draft) -> Bool {
     and draft.beads.sum(beads => beads.count * beads.mm * beads.mm) <= 6000
     and draft.hoops.size == draft.beads.size - 1
     and (every notches in draft.hoops { notches is 6 | 8 | 9 | 10 | 12 })
+    and (every level, notches in draft.hoops {
+      can_judge(notches, draft.beads[level].mm) and can_judge(notches, draft.beads[level + 1].mm)
+    })
     and 200 <= draft.spool_mm <= 3000
 }
 
@@ -64,6 +96,10 @@ fn flaw_in(draft: Draft) -> Flaw? {
   if bulk > most_bulk { return :too_bulky(bulk) }
   for level, notches in draft.hoops {
     if not notch_counts.has(notches) { return :notches(level) }
+  }
+
+  for lot, beads in draft.beads {
+    if misjudging_level(draft.hoops, lot, beads.mm) is some(level) { return :too_close(lot, level) }
   }
 
   if not (shortest_spool_mm <= draft.spool_mm <= longest_spool_mm) { return :spool }
