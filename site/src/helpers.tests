@@ -4,6 +4,7 @@ import ./geometry { Point, Wire }
 import ./hoop { Hoop }
 import ./job { Job }
 import ./order { Lot, Order }
+import ./shelf { Shelf }
 import ./sieve { Sieve }
 import ./stack { Stack }
 
@@ -60,3 +61,10 @@ pub fn draft_of(title: Str, sizes: [(Int, Int)], hoops: [Int], spool_mm: Int) ->
 pub fn buttons(title: Str = "Buttons") -> Design { draft_of(title, [(3, 36), (9, 12)], [8], 400) }
 
 pub fn three_sizes() -> Design { draft_of("Three", [(2, 32), (4, 23), (12, 10)], [8, 9], 1000) }
+
+// Twenty orders like Buttons, whose titles are "1" to "20".
+pub fn full_shelf() -> Shelf {
+  var shelf = Shelf()
+  for number in 1..=20 { shelf.add(buttons("{number}")) }
+  shelf
+}

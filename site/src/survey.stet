@@ -78,3 +78,17 @@ fn grow_circle(edit holes: Holes, wires: [Wire], center: Point) -> Width {
 
   width
 }
+
+// Whether a circle this wide fits with its center in the patch. This is far quicker than measuring
+// every hole.
+pub fn finds_room(wires: [Wire], width: Width, patch: Patch) -> Bool {
+  decreases patch.span()
+  claim result == any circle: Circle {
+    patch.has(circle.center) and circle.width >= width and fits(wires, circle)
+  }
+
+  if patch.rules_out(wires, width) { return false }
+  if fits(wires, Circle { center: patch.middle(), width }) { return true }
+  (first, second) = patch.halves()
+  finds_room(wires, width, first) or finds_room(wires, width, second)
+}

@@ -58,3 +58,11 @@ test "the survey agrees with a ruler laid all over the hoop" (stops: [Degrees; 7
     }
   }
 }
+
+test "the quick search finds room for the widest hole's circle, and no more" (stops: [Degrees; 7]) {
+  set_time_limit(120s)
+  wires = wires_through(stops.map(stop => Int(stop)))
+  widest = find_holes(wires).values().map(circle => circle.width).max() else panic("no holes")
+  expect finds_room(wires, widest, patch.whole_hoop)
+  expect not finds_room(wires, widest + 1, patch.whole_hoop)
+}

@@ -1,0 +1,171 @@
+// The player's own orders, each with its wire, its record and its best weave. They're saved apart
+// from the logbook, so nothing here can touch the ten.
+import json { Json }
+import ./design { Design, order_of }
+import ./job { Job }
+import ./logbook { Entry }
+import ./order { Order }
+import ./patch { whole_hoop }
+import ./stack { sorts_its_batch }
+import ./survey { finds_room }
+
+pub const most_orders = 20
+
+pub type Rejection = shelf_is_full | cant_be_strung | doesnt_fill
+
+data Card { entry: Entry = Entry {}, best_weaves: List<List<Int>> = [] }
+Card is Json
+
+// The oldest order comes first. The first two claims are also checked when a save is read.
+pub type Shelf { cards: Map<Design, Card> = Map() }
+  claim @cards.size <= most_orders
+  // A best weave always fills its order.
+  claim every design, card in @cards {
+    card.best_weaves.is_empty() or fills(design, card.best_weaves)
+  }
+  // While an order is kept, its best weave is never lost, and never gets longer.
+  claim every method {
+    every design: Design {
+      if @has(design) and (old self).best_mm(design) is some(before) {
+        @best_mm(design) is some(now) and now <= before
+      }
+    }
+  }
+  // Only a delivery sets a record, and only a save strings a wire. So a link does neither.
+  claim every method except [deliver, delete] {
+    every design: Design { @entry(design).best_mm == (old self).entry(design).best_mm }
+  }
+  claim every method except [save_weaves, delete] {
+    every design: Design { @entry(design).weaves == (old self).entry(design).weaves }
+  }
+
+pub Shelf is Json
+
+fn strung(design: Design, weaves: [List<Int>]) -> Job { Job.restore(order_of(design), weaves) }
+
+// Whether these weaves can be strung whole, by the usual rules, and then sort the batch.
+fn fills(design: Design, weaves: [List<Int>]) -> Bool {
+  claim result
+    == (strung(design, weaves).weaves() == weaves and sorts_its_batch(strung(design, weaves)))
+
+  job = strung(design, weaves)
+  if job.weaves() != weaves { return false }
+  for level, strand in job.strands {
+    (wires, lots) = (strand.wires(), job.order.lots)
+    if finds_room(wires, lots[level].width, whole_hoop) { return false }
+    if not finds_room(wires, lots[level + 1].width, whole_hoop) { return false }
+  }
+
+  true
+}
+
+pub fn Shelf.new() -> Shelf {
+  claim result.designs().is_empty()
+
+  Shelf {}
+}
+
+pub fn Shelf.designs(self) -> List<Design> { @cards.keys() }
+pub fn Shelf.has(self, design: Design) -> Bool { @cards.has(design) }
+fn Shelf.card(self, design: Design) -> Card { @cards.get(design) else Card {} }
+pub fn Shelf.entry(self, design: Design) -> Entry { @card(design).entry }
+
+pub fn Shelf.orders(self) -> List<Order> {
+  @cards.map((design, card) => order_of(design, card.best_weaves))
+}
+
+// The wire that the order's best weave takes, if it has one.
+pub fn Shelf.best_mm(self, design: Design) -> Int? {
+  weaves = @card(design).best_weaves
+  if weaves.is_empty() { none } else { strung(design, weaves).used_mm() }
+}
+
+spec fn Shelf.leaves_the_others(self, before: Shelf, design: Design) -> Bool {
+  every other: Design {
+    other == design or @cards.get(other) == before.cards.get(other)
+  }
+}
+
+// An order that's here already is left as it is.
+pub fn Shelf.add(edit self, design: Design) {
+  spec is_new = not (old self).has(design)
+  claim fails == (is_new and old @cards.size == 20)
+  claim if succeeds and is_new {
+    @designs() == (old self).designs() + [design] and @card(design) == Card {}
+  } else {
+    identical(self, old self)
+  }
+
+  claim @leaves_the_others(old self, design)
+
+  if @has(design) { return }
+  if @cards.size == most_orders { fail Rejection.shelf_is_full }
+  @cards[design] = Card {}
+}
+
+// Takes in what a link carries. Nothing about its weaves is trusted.
+pub fn Shelf.receive(edit self, design: Design, weaves: [List<Int>]) {
+  claim succeeds == (fills(design, weaves) and ((old self).has(design) or old @cards.size < 20))
+  claim if fails { identical(self, old self) } else { @has_the_better(old self, design, weaves) }
+  claim @leaves_the_others(old self, design)
+
+  if strung(design, weaves).weaves() != weaves { fail Rejection.cant_be_strung }
+  if not fills(design, weaves) { fail Rejection.doesnt_fill }
+  @add(design)
+  @offer(design, weaves)
+}
+
+// Fills the order if these weaves do, and keeps the least wire as its record. An order that was
+// deleted in another tab stays deleted.
+pub fn Shelf.deliver(edit self, design: Design, weaves: [List<Int>]) {
+  spec used_mm = strung(design, weaves).used_mm()
+  claim if (old self).has(design) and fills(design, weaves) {
+    @entry(design).best_mm == min(used_mm, (old self).entry(design).best_mm else used_mm)
+      and @has_the_better(old self, design, weaves)
+  } else {
+    identical(self, old self)
+  }
+
+  claim @leaves_the_others(old self, design)
+
+  if not @has(design) or not fills(design, weaves) { return }
+  wire_mm = strung(design, weaves).used_mm()
+  @cards[design].entry.best_mm = min(wire_mm, @entry(design).best_mm else wire_mm)
+  @offer(design, weaves)
+}
+
+// These weaves are now the best if there was none or they use less wire. A tie leaves the old one.
+spec fn Shelf.has_the_better(self, before: Shelf, design: Design, weaves: [List<Int>]) -> Bool {
+  is_beaten = before.best_mm(design) is some(mm) and mm <= strung(design, weaves).used_mm()
+  @has(design)
+    and @card(design).best_weaves
+      == if is_beaten { before.card(design).best_weaves } else { weaves }
+}
+
+fn Shelf.offer(edit self, design: Design, weaves: [List<Int>]) {
+  proved require @has(design) and fills(design, weaves)
+
+  if @best_mm(design) is some(mm) and mm <= strung(design, weaves).used_mm() { return }
+  @cards[design].best_weaves = weaves
+}
+
+// As in the logbook, a tab that slept mustn't replace work that it hasn't seen.
+pub fn Shelf.save_weaves(edit self, design: Design, weaves: [List<Int>], seen: [List<Int>]) {
+  claim if (old self).has(design) and (old self).entry(design).weaves == seen {
+    @entry(design).weaves == weaves
+      and @card(design).best_weaves == (old self).card(design).best_weaves
+  } else {
+    identical(self, old self)
+  }
+
+  claim @leaves_the_others(old self, design)
+
+  if @has(design) and @entry(design).weaves == seen { @cards[design].entry.weaves = weaves }
+}
+
+pub fn Shelf.delete(edit self, design: Design) {
+  claim not @has(design) and @leaves_the_others(old self, design)
+  claim @designs() == (old self).designs().filter(other => other != design)
+
+  @cards.retain((other, _) => other != design)
+}

@@ -1,0 +1,107 @@
+import ./design { Draft }
+import ./helpers { buttons, full_shelf, stack_of, three_sizes }
+
+// These fill Buttons with 355, 301 and 284 mm, and the last one leaks.
+table Weave | notches: List<Int> | mm: Int? {
+  long      | [0, 2, 5, 1, 6]    | 355
+  middling  | [0, 2, 3, 7, 4]    | 301
+  its_twin  | [4, 7, 3, 2, 0]    | 301
+  short     | [0, 3, 7, 4]       | 284
+  leaky     | [0, 3, 7]          | none
+}
+
+type Step = add | delete | receive(Weave) | deliver(Weave) | save(Weave)
+type Steps = List<Step> where it.size <= 10
+
+test "an order's wire, record and best weave follow a plain model" (steps: Steps) {
+  set_time_limit(120s)
+  var shelf = Shelf(), is_kept = false
+  var wire: List<List<Int>> = [], filled: List<Weave> = [], offered: List<Weave> = []
+  for step in steps {
+    match step {
+      :add => {
+        shelf.add(buttons())
+        is_kept = true
+      }
+      :delete => {
+        shelf.delete(buttons())
+        is_kept = false
+        wire.clear()
+        filled.clear()
+        offered.clear()
+      }
+      :receive(:leaky) =>
+        expect shelf.receive(buttons(), [Weave.leaky.notches]) fails Rejection.doesnt_fill
+      :receive(weave) => {
+        shelf.receive(buttons(), [weave.notches])
+        is_kept = true
+        offered.push(weave)
+      }
+      :deliver(weave) => {
+        shelf.deliver(buttons(), [weave.notches])
+        if is_kept and weave != :leaky {
+          filled.push(weave)
+          offered.push(weave)
+        }
+      }
+      :save(weave) => {
+        shelf.save_weaves(buttons(), [weave.notches], seen: wire)
+        if is_kept { wire = [weave.notches] }
+      }
+    }
+
+    best = offered.sorted_by(weave => weave.mm else 0).first()
+    expect shelf.has(buttons()) == is_kept and shelf.entry(buttons()).weaves == wire
+    expect shelf.entry(buttons()).best_mm == filled.filter_map(weave => weave.mm).min()
+    expect shelf.card(buttons()).best_weaves.first() == best?.notches
+  }
+}
+
+test "a weave fills an order just when the bench would call it sound" (stops: [u8; 5]) {
+  set_time_limit(120s)
+  job = strung(buttons(), [stops.map(stop => stop % 8)])
+  expect fills(buttons(), job.weaves()) == stack_of(job.order, job.weaves()).is_sound()
+}
+
+test "a weave that's cut short by a rule is refused, though its start would fill the order" {
+  var shelf = Shelf()
+  weaves = each(
+    [[0, 2, 3, 7, 4, 7].list()].list(),
+    [[0, 2, 3, 7, 4, 4]],
+    [[0, 2, 3, 7, 4, 8]],
+    [[0, 2, 3, 7, 4, -1]],
+    [[0, 2, 3, 7, 4, 1, 5]],
+    [[0, 2, 3, 7, 4], []],
+    [],
+  )
+  expect shelf.receive(buttons(), weaves) fails Rejection.cant_be_strung
+  expect shelf == Shelf()
+}
+
+test "both sieves of a stack have to be sound, and neither may be too tight" {
+  (top, lower) = ([7, 4, 0, 3].list(), [6, 7, 3, 8, 5, 3, 0, 5, 2, 1].list())
+  expect fills(three_sizes(), [top, lower])
+  expect not fills(three_sizes(), [top[..3], lower]) and not fills(three_sizes(), [top, lower[..8]])
+  expect not fills(helpers.draft_of("Tight", [(1, 36), (1, 35)], [8], 400), [top])
+}
+
+test "twenty orders are kept, oldest first, and one of them can still be opened" {
+  var shelf = full_shelf()
+  expect shelf.add(buttons()) fails Rejection.shelf_is_full
+  expect shelf.receive(buttons(), [Weave.short.notches]) fails Rejection.shelf_is_full
+  shelf.add(buttons("7"))
+  shelf.receive(buttons("3"), [Weave.short.notches])
+  shelf.delete(buttons("2"))
+  shelf.add(Draft { ..buttons("1"), spool_mm: 401 })
+  titles = json.decode<Shelf>(json.encode(shelf)).orders().map(order => order.title)
+  expect titles.join(" ") == "1 3 4 5 6 7 8 9 10 11 12 13 14 15 16 17 18 19 20 1"
+}
+
+test "a save isn't read if its best weave leaks or its order breaks a limit" {
+  var shelf = Shelf()
+  shelf.receive(buttons(), [Weave.short.notches])
+  saved = json.encode(shelf)
+  expect json.try_decode<Shelf>(saved) == shelf
+  expect json.try_decode<Shelf>(saved.replace("[0,3,7,4]", "[0,3,7]")) is none
+  expect json.try_decode<Shelf>(saved.replace(`"mm":12`, `"mm":19`)) is none
+}
