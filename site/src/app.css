@@ -12,22 +12,21 @@ h1 { grid-area: title; margin: 0; font-size: 1.6rem; font-weight: 500 }
 .extras { grid-area: extras; display: flex; justify-content: end; gap: 0.25rem }
 .extras :global(button) { background: none }
 
-main { align-items: start }
-.brief { display: grid; gap: 1.5rem; padding-top: 0.75rem }
-.sorting { display: grid; grid-template-columns: minmax(0, 1fr); gap: 0.5rem }
+main { grid-template-areas: "brief work sorting" "own work sorting"; grid-template-rows: auto 1fr; align-items: start }
+main :global(.own-orders) { grid-area: own }
+.brief { grid-area: brief; display: grid; gap: 1.5rem; padding-top: 0.75rem }
+.sorting { grid-area: sorting; display: grid; grid-template-columns: minmax(0, 1fr); gap: 0.5rem }
 
 /* The hoop takes whatever height the header and the controls leave. */
-.work { --controls: 12.75rem }
+.work { grid-area: work; --controls: 12.75rem }
 .work.stacked { --controls: 15.25rem }
 .work :global(.hoop) { max-width: max(100dvh - var(--controls), 20rem); margin-inline: auto }
 
 /* On a tablet, the batch goes under the order. */
 @media (max-width: 68rem) {
   header { grid-template-columns: auto 1fr auto }
-  main { grid-template: "brief work" auto "sorting work" 1fr / 17rem minmax(0, 1fr); row-gap: 1rem }
-  .brief { grid-area: brief }
-  .work { grid-area: work; position: sticky; top: 0.5rem }
-  .sorting { grid-area: sorting }
+  main { grid-template: "brief work" auto "sorting work" auto "own work" 1fr / 17rem minmax(0, 1fr); row-gap: 1rem }
+  .work { position: sticky; top: 0.5rem }
 }
 
 @media (max-width: 54rem) {
@@ -43,6 +42,6 @@ main { align-items: start }
   .work { position: static }
 
   /* The hint's words go under the tools, so that the hoop stays put as they grow. */
-  .brief :global(.chalk-note), .sorting { order: 1 }
+  .brief :global(.chalk-note), .sorting, main :global(.own-orders) { order: 1 }
   .sorting { align-self: center; width: 17rem; margin-top: 1rem }
 }

@@ -7,6 +7,7 @@ import ./hand
 import ./help { Help }
 import ./hints { ChalkNote }
 import ./hoop_view { HoopInHand }
+import ./own_orders { OwnOrders }
 import ./pickers { OrderPicker, SievePicker }
 import ./sound { SoundSwitch }
 import ./stand { Stand }
@@ -57,6 +58,7 @@ view Page() {
         <Stand/>
         <Tally/>
       </section>
+      <OwnOrders/>
     </main>
     if @is_helping { <Help on.close={@is_helping = false}/> }
     <tooltips.Tooltips/>

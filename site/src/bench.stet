@@ -3,19 +3,23 @@ import storage
 import extra/undo { History }
 import ./hoop { length_mm }
 import ./job { Job }
-import ./logbook { Logbook }
+import ./logbook { Entry, Logbook }
 import ./order { Order }
 import ./order_book { orders }
 import ./rating
+import ./shelf { Shelf }
 import ./sieve { Sieve }
 import ./sound
 import ./stack { Stack }
 import ./strand { Refusal, Strand }
 
-// The weaves are kept only here, so every tab shows the same ones.
+// The weaves are kept only in these, so every tab shows the same ones.
 live saved = storage.slot("logbook", Logbook(), on.outside_change: hear_other_tab())
+live shelf = storage.slot("shelf", Shelf(), on.outside_change: hear_other_tab())
 
-pub var order_number = orders.find_where(order => order.id == @saved.value.last_opened) else 0
+pub live own_orders = @shelf.value.orders()
+
+var order_id = order_with(@saved.value.last_opened).id
 pub var level = 0
 
 // Why the last thing that the player tried didn't happen. It hides whatever else the status line
@@ -24,9 +28,11 @@ pub var refusal: Refusal? = none
 
 pub var history = History<List<List<Int>>>.new()
 
-pub live logbook = @saved.value
-pub live order = orders[@order_number]
-pub live job = Job.restore(@order, @logbook.entry(@order.id).weaves)
+// The wire that the best weave took before the last delivery, which may have replaced it.
+pub var mm_to_beat: Int? = none
+
+pub live order = order_with(@order_id)
+pub live job = Job.restore(@order, entry_of(@order).weaves)
 
 // The weaves as this tab last left or found them, which its steps and its refusal are about.
 var known_weaves = @job.weaves()
@@ -53,12 +59,23 @@ pub live sieve = @sieves[@level]
 pub live kept = @order.lots[@level]
 pub live dropped = @order.lots[@level + 1]
 
-pub fn open_order(number: Size) {
-  if number == @order_number { return }
+// The first order stands in for one that isn't there.
+fn order_with(id: Str) -> Order {
+  orders.first_where(order => order.id == id)
+    else @own_orders.first_where(order => order.id == id)
+    else orders[0]
+}
+
+pub fn entry_of(order: Order) -> Entry {
+  design = order.design else return @saved.value.entry(order.id)
+  @shelf.value.entry(design)
+}
+
+pub fn open_order(id: Str) {
+  if id == @order_id { return }
   pick_up(0)
-  @order_number = number
+  @order_id = id
   forget_steps()
-  id = @order.id
   @saved.change(it => it.open(id))
 }
 
@@ -114,9 +131,12 @@ fn save(weaves: [List<Int>]) {
     if strand.notches != weaves[level] { pick_up(level) }
   }
 
-  id = @order.id
-  seen = @logbook.entry(id).weaves
-  @saved.change(it => it.save_weaves(id, weaves, seen))
+  (id, seen) = (@order.id, entry_of(@order).weaves)
+  if @order.design is some(design) {
+    @shelf.change(it => it.save_weaves(design, weaves, seen))
+  } else {
+    @saved.change(it => it.save_weaves(id, weaves, seen))
+  }
 
   // This comes last, since a change first reports any save that this tab had missed.
   @known_weaves = @job.weaves()
@@ -126,12 +146,22 @@ fn save(weaves: [List<Int>]) {
 pub fn deliver() {
   if not @is_sound { return }
   finished = @stack
-  @saved.change(it => it.deliver(finished))
+  if @order.design is some(design) {
+    @mm_to_beat = @shelf.change(it => {
+      before = it.best_mm(design)
+      it.deliver(design, finished.job.weaves())
+      before
+    })
+  } else {
+    @mm_to_beat = rating.limit_mm(@order, rating.max_stars)
+    @saved.change(it => it.deliver(finished))
+  }
+
   sound.chime()
 }
 
 pub fn stars_earned(order: Order) -> Int {
-  rating.stars_for(order, @logbook.entry(order.id).best_mm else return 0)
+  rating.stars_for(order, entry_of(order).best_mm else return 0)
 }
 
 // Undo mustn't erase another tab's work, but most of what that tab saves leaves this wire alone.

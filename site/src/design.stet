@@ -128,7 +128,7 @@ pub fn order_of(design: Design, best_weaves: [List<Int>] = []) -> Order {
   Order {
     id: json.encode(design),
     title: design.title,
-    note: "",
+    note: "One of your own orders.",
     lots: List.filled_by(design.beads.size, lot => Lot {
       glass: glasses[lot],
       width: design.beads[lot].mm * 10,

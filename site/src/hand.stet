@@ -67,7 +67,7 @@ pub fn stop_aiming_at(notch: Int) {
 
 // What the hand was doing on one hoop means nothing on another.
 task follow_hoop {
-  restart on bench.order_number, bench.level
+  restart on bench.order.id, bench.level
 
   let_go()
 }

@@ -60,7 +60,9 @@ pub fn draft_of(title: Str, sizes: [(Int, Int)], hoops: [Int], spool_mm: Int) ->
 
 pub fn buttons(title: Str = "Buttons") -> Design { draft_of(title, [(3, 36), (9, 12)], [8], 400) }
 
-pub fn three_sizes() -> Design { draft_of("Three", [(2, 32), (4, 23), (12, 10)], [8, 9], 1000) }
+pub fn three_sizes() -> Design {
+  draft_of("Three", [(2, 32), (4, 23), (12, 10)], [8, 9], 1000)
+}
 
 // Twenty orders like Buttons, whose titles are "1" to "20".
 pub fn full_shelf() -> Shelf {

@@ -4,9 +4,9 @@ import ./sieve_picture { path_of }
 
 var stretches_shown = 0
 
-live weave = bench.order.best_weaves[bench.level]
+live weave = bench.order.best_weaves.get(bench.level) else []
 live notches_shown = @weave[..min(@stretches_shown + 1, @weave.size)].list()
-pub live is_all_shown = @notches_shown.size == @weave.size
+pub live is_all_shown = @stretches_shown > 0 and @notches_shown.size == @weave.size
 
 // After the last stretch, this rubs them all out.
 pub fn show_more() {
@@ -14,7 +14,7 @@ pub fn show_more() {
 }
 
 task follow_hoop {
-  restart on bench.order_number, bench.level
+  restart on bench.order.id, bench.level, bench.order.best_weaves
 
   @stretches_shown = 0
 }

@@ -34,6 +34,10 @@ pub data Order {
   best_weaves: List<List<Int>>,
   // What the player wrote, if this is an order of their own.
   design: Design? = none,
-} where 1 <= hoops.size <= 2
-  and lots.size == hoops.size + 1
-  and (best_weaves.is_empty() or best_weaves.size == hoops.size)
+}
+  where 1 <= hoops.size <= 2
+    and lots.size == hoops.size + 1
+    and (best_weaves.is_empty() or best_weaves.size == hoops.size)
+
+// An own order has none until it has been filled, here or by whoever sent it.
+pub fn Order.has_best_weave(self) -> Bool { not @best_weaves.is_empty() }

@@ -16,8 +16,8 @@ pub view OrderPicker() {
         aria-description={stars.with_noun("star")}
         aria-label="Order {number + 1}: {order.title}"
         data-tip={order.title}
-        aria-current={number == bench.order_number}
-        on.click={bench.open_order(number)}
+        aria-current={order.id == bench.order.id}
+        on.click={bench.open_order(order.id)}
       >
         <span class="bead" style.--glass={order.lots[0].glass.body}>"{number + 1}"</span>
         <span class="rating"><Stars count={stars}/></span>

@@ -3,6 +3,7 @@ import json
 import test_tabs { BoundingBox, BrowserTab, css, open_blank_tab }
 import ./logbook { Logbook }
 import ./order { Order }
+import ./shelf { Shelf }
 
 // Opens the page as if this order had been left with these weaves on its hoops.
 pub fn open_strung(
@@ -19,6 +20,40 @@ pub fn open_strung(
   tab.store(:local, "logbook", json.encode(logbook))
   tab.visit("/")
   tab
+}
+
+// Opens the page for a player who has these orders of their own, with order 1 in hand.
+pub fn open_with(shelf: Shelf) -> BrowserTab {
+  tab = open_blank_tab()
+  tab.set_frame_rate(10)
+  tab.store(:local, "shelf", json.encode(shelf))
+  tab.visit("/")
+  tab
+}
+
+pub fn own_titles(tab: BrowserTab) -> List<Text> { tab.texts(css(".own-orders .title")) }
+
+pub fn choose_own(tab: BrowserTab, number: Int) {
+  tab.click(css(".own-orders li:nth-child({number}) button"))
+}
+
+pub fn title_in_hand(tab: BrowserTab) -> Text { tab.texts(css(".ticket h2")).join(" ") }
+
+// The stars that the list shows for the own order in hand.
+pub fn own_stars(tab: BrowserTab) -> Int {
+  tab.count(css(".own-orders [aria-current=true] .earned"))
+}
+
+pub fn targets(tab: BrowserTab) -> Text {
+  tab.texts(css(".targets li")).join(", ").replace("★★★ with ", "")
+}
+
+// Strings the hoop in hand afresh, shakes it, and returns both lines under it.
+pub fn fill(tab: BrowserTab, notches: [Int]) -> Text {
+  tab.press("c")
+  string_through(tab, notches)
+  shake_out(tab)
+  tab.texts(css(".status-line p, .status-line small")).join(" ")
 }
 
 // Ties the wire to these notches, by the numbers that the page shows. It uses the keyboard, since a

@@ -5,7 +5,6 @@ import ./design { Design, order_of }
 import ./job { Job }
 import ./logbook { Entry }
 import ./order { Order }
-import ./patch { whole_hoop }
 import ./stack { sorts_its_batch }
 import ./survey { finds_room }
 
@@ -52,8 +51,8 @@ fn fills(design: Design, weaves: [List<Int>]) -> Bool {
   if job.weaves() != weaves { return false }
   for level, strand in job.strands {
     (wires, lots) = (strand.wires(), job.order.lots)
-    if finds_room(wires, lots[level].width, whole_hoop) { return false }
-    if not finds_room(wires, lots[level + 1].width, whole_hoop) { return false }
+    if finds_room(wires, lots[level].width) { return false }
+    if not finds_room(wires, lots[level + 1].width) { return false }
   }
 
   true
@@ -165,7 +164,9 @@ pub fn Shelf.save_weaves(edit self, design: Design, weaves: [List<Int>], seen: [
 
 pub fn Shelf.delete(edit self, design: Design) {
   claim not @has(design) and @leaves_the_others(old self, design)
-  claim @designs() == (old self).designs().filter(other => other != design)
+
+  // The rest stay in their order.
+  claim @cards.entry_list() == (old @cards).entry_list().filter(row => row.key != design)
 
   @cards.retain((other, _) => other != design)
 }

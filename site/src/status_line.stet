@@ -1,6 +1,7 @@
 // The lines under the hoop, which say how the sieve stands and what to do next.
 import icons { Icon }
 import ./bench
+import ./order { Order }
 import ./order_book { orders }
 import ./rating
 import ./shaker
@@ -69,15 +70,17 @@ view Success() {
     <small>
       if @used_mm > @best_mm {
         "It can be done with {@used_mm - @best_mm} mm less."
-      } else if @used_mm == @best_mm {
+      } else if bench.mm_to_beat is none {
+        "That sets the best weave for this order."
+      } else if bench.mm_to_beat == @used_mm {
         "That matches the best weave known."
       } else {
         "That beats the best weave known!"
       }
     </small>
   </div>
-  if next_unfilled() is some(number) {
-    <button on.click={bench.open_order(number)}>
+  if next_unfilled() is some(next) {
+    <button on.click={bench.open_order(next.id)}>
       "Next order"<Icon name={icons.arrow_right}/>
     </button>
   } else {
@@ -85,7 +88,8 @@ view Success() {
   }
 }
 
-fn next_unfilled() -> Size? {
-  numbers = List.filled_by(orders.size - 1, i => Size((bench.order_number + 1 + i) % orders.size))
-  numbers.first_where(number => bench.stars_earned(orders[number]) == 0)
+// This goes round the ten, from the one after the order in hand. An own order leads to the first.
+fn next_unfilled() -> Order? {
+  start = orders.find_where(order => order.id == bench.order.id).map(number => number + 1) else 0
+  (orders[start..] + orders[..start]).first_where(order => bench.stars_earned(order) == 0)
 }

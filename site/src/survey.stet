@@ -79,16 +79,24 @@ fn grow_circle(edit holes: Holes, wires: [Wire], center: Point) -> Width {
   width
 }
 
-// Whether a circle this wide fits with its center in the patch. This is far quicker than measuring
-// every hole.
-pub fn finds_room(wires: [Wire], width: Width, patch: Patch) -> Bool {
-  decreases patch.span()
-  claim result == any circle: Circle {
-    patch.has(circle.center) and circle.width >= width and fits(wires, circle)
-  }
+// Whether a circle this wide fits anywhere, which is far quicker to find than every hole's largest.
+// It runs while a save is being read, and so may not recurse.
+pub fn finds_room(wires: [Wire], width: Width) -> Bool {
+  claim result == any circle: Circle { circle.width >= width and fits(wires, circle) }
 
-  if patch.rules_out(wires, width) { return false }
-  if fits(wires, Circle { center: patch.middle(), width }) { return true }
-  (first, second) = patch.halves()
-  finds_room(wires, width, first) or finds_room(wires, width, second)
+  var unsearched: List<Patch> = [patch.whole_hoop]
+  loop {
+    invariant every circle: Circle {
+      if circle.width >= width and fits(wires, circle) {
+        any part in unsearched { part.has(circle.center) }
+      }
+    }
+
+    next = unsearched.pop() else return false
+    if next.rules_out(wires, width) { continue }
+    if fits(wires, Circle { center: next.middle(), width }) { return true }
+    (first, second) = next.halves()
+    unsearched.push(first)
+    unsearched.push(second)
+  }
 }

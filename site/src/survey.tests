@@ -63,6 +63,6 @@ test "the quick search finds room for the widest hole's circle, and no more" (st
   set_time_limit(120s)
   wires = wires_through(stops.map(stop => Int(stop)))
   widest = find_holes(wires).values().map(circle => circle.width).max() else panic("no holes")
-  expect finds_room(wires, widest, patch.whole_hoop)
-  expect not finds_room(wires, widest + 1, patch.whole_hoop)
+  expect finds_room(wires, widest)
+  expect not finds_room(wires, widest + 1)
 }

@@ -20,7 +20,7 @@
   box-shadow: 0 2px 3px #0008;
 }
 
-h2 { margin: 0; font: 600 1.55rem/1.15 var(--font-heading) }
+h2 { margin: 0; font: 600 1.55rem/1.15 var(--font-heading); overflow-wrap: anywhere; outline: none; scroll-margin-top: 12rem }
 .note { margin: 0.5rem 0 0.9rem; font: italic 1.05rem/1.35 var(--font-heading); color: #5b4730 }
 ul { display: grid; gap: 0.5rem; margin: 0; padding: 0; list-style: none }
 li { margin: 0 }

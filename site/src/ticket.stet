@@ -7,7 +7,7 @@ import ./wording
 
 pub view Ticket(order: Order) {
   <article class="ticket light">
-    <h2>{order.title}</h2>
+    <h2 id="order-title" tabindex="-1">{order.title}</h2>
     <p class="note">{order.note}</p>
     <ul>
       for level, lot in order.lots key level {
@@ -28,11 +28,14 @@ pub view Ticket(order: Order) {
         </li>
       }
     </ul>
-    if bench.logbook.entry(order.id).best_mm is some(best_mm) {
+    if bench.entry_of(order).best_mm is some(best_mm) {
       <p class="stamp">"Filled with {best_mm} mm"</p>
     }
   </article>
 }
+
+// On a phone, this also scrolls up to the order from the list of the player's own.
+pub fn focus_title() { Window.focus("order-title") }
 
 pub view Spool() {
   live spool_mm = bench.order.spool_mm
@@ -43,14 +46,16 @@ pub view Spool() {
     <div class="reel" aria-hidden="true">
       <div class="coil" style.width="{@left_mm * 100 / @spool_mm}%"></div>
     </div>
-    <ul class="targets">
-      for stars in 2..=max_stars {
-        spare_mm = @spool_mm - rating.limit_mm(bench.order, stars)
-        <li class.missed={@left_mm < spare_mm}>
-          <Stars count={stars}/> " with {spare_mm} mm left"
-        </li>
-      }
-    </ul>
+    if bench.order.has_best_weave() {
+      <ul class="targets">
+        for stars in 2..=max_stars {
+          spare_mm = @spool_mm - rating.limit_mm(bench.order, stars)
+          <li class.missed={@left_mm < spare_mm}>
+            <Stars count={stars}/> " with {spare_mm} mm left"
+          </li>
+        }
+      </ul>
+    }
   </section>
 }
 

@@ -24,7 +24,8 @@ fn can_use(tool: Tool) -> Bool {
     :redo => bench.history.can_redo()
     :unpick | :clear => not bench.strand.notches.is_empty()
     :swap_ends => bench.strand.notches.size > 1
-    :hint | :shake => true
+    :hint => bench.order.has_best_weave()
+    :shake => true
   }
 }
 

@@ -1,0 +1,35 @@
+// The list of the player's own orders.
+import ./bench
+import ./ticket { Stars }
+
+pub view OwnOrders() {
+  <section class="own-orders" aria-label="Your own orders">
+    <div class="heading">
+      <h3>"Your own orders"</h3>
+    </div>
+    if bench.own_orders.is_empty() {
+      <p>"Write one, fill it, and dare a friend to use less wire."</p>
+    } else {
+      <ul>
+        for order in bench.own_orders {
+          stars = bench.stars_earned(order)
+          <li>
+            <button
+              class="plain"
+              aria-label={order.title}
+              aria-description={stars.with_noun("star")}
+              aria-current={order.id == bench.order.id}
+              on.click={
+                bench.open_order(order.id)
+                ticket.focus_title()
+              }
+            >
+              <span class="title">{order.title}</span>
+              if stars > 0 { <Stars count={stars}/> }
+            </button>
+          </li>
+        }
+      </ul>
+    }
+  </section>
+}
