@@ -1,6 +1,7 @@
 // The state of the workbench: which order and hoop are in hand, and how they're strung.
 import storage
 import extra/undo { History }
+import ./design { Design, order_of }
 import ./hoop { length_mm }
 import ./job { Job }
 import ./logbook { Entry, Logbook }
@@ -77,6 +78,12 @@ pub fn open_order(id: Str) {
   @order_id = id
   forget_steps()
   @saved.change(it => it.open(id))
+}
+
+// Opens this order of the player's own, after adding it if it's new.
+pub fn write_order(design: Design) {
+  @shelf.change(it => it.add(design))
+  open_order(order_of(design).id)
 }
 
 pub fn pick_up(level: Int) {

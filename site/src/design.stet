@@ -34,8 +34,8 @@ pub type Flaw =
   | not_smaller(lot: Size)
   | count(lot: Size)
   | too_bulky(bulk: Int)
-  | notches(level: Size)
-  | too_close(lot: Size, level: Size)
+  | notches
+  | too_close(lot: Size, mm: Int, notches: Int, nearest_mm: List<Int>)
   | spool
 
 // These hoops allow a hole that the bead truly fits, with too little to spare for the grid to find.
@@ -47,23 +47,24 @@ pub table can_judge(notches: Int, mm: Int) -> Bool {
   _             | _        => true
 }
 
-// The first hoop that has to keep or drop this lot, and couldn't judge it if it were `mm` wide.
-fn misjudging_level(hoops: [Int], lot: Size, mm: Int) -> Size? {
+// The notches of a hoop that has to keep or drop this lot, and couldn't judge it at this width.
+fn misjudging_hoop(hoops: [Int], lot: Size, mm: Int) -> Int? {
   for level, notches in hoops {
-    if lot - 1 <= level <= lot and not can_judge(notches, mm) { return level }
+    if lot - 1 <= level <= lot and not can_judge(notches, mm) { return notches }
   }
 
   none
 }
 
-// The one or two widths nearest to this lot's that all of its hoops can judge.
-pub fn nearest_widths(draft: Draft, lot: Size) -> List<Int> {
-  widths = List
-    .filled_by(widest_mm - narrowest_mm + 1, i => narrowest_mm + i)
-    .filter(mm => misjudging_level(draft.hoops, lot, mm) is none)
-  typed_mm = draft.beads[lot].mm
-  least_gap = widths.map(mm => (mm - typed_mm).abs()).min()
-  widths.filter(mm => least_gap == (mm - typed_mm).abs())
+// The one or two widths nearest to `wanted_mm` that all of this lot's hoops can judge.
+fn nearest_widths(hoops: [Int], lot: Size, wanted_mm: Int) -> List<Int> {
+  for gap in 1..=widest_mm - narrowest_mm {
+    widths =
+      [wanted_mm - gap, wanted_mm + gap].filter(mm => misjudging_hoop(hoops, lot, mm) is none)
+    if not widths.is_empty() { return widths }
+  }
+
+  []
 }
 
 // The limits as the owner gave them.
@@ -94,12 +95,10 @@ fn flaw_in(draft: Draft) -> Flaw? {
 
   bulk = draft.beads.sum(beads => beads.count * beads.mm * beads.mm)
   if bulk > most_bulk { return :too_bulky(bulk) }
-  for level, notches in draft.hoops {
-    if not notch_counts.has(notches) { return :notches(level) }
-  }
-
+  if not draft.hoops.all(notches => notch_counts.has(notches)) { return :notches }
   for lot, beads in draft.beads {
-    if misjudging_level(draft.hoops, lot, beads.mm) is some(level) { return :too_close(lot, level) }
+    notches = misjudging_hoop(draft.hoops, lot, beads.mm) else continue
+    return :too_close(lot, beads.mm, notches, nearest_widths(draft.hoops, lot, beads.mm))
   }
 
   if not (shortest_spool_mm <= draft.spool_mm <= longest_spool_mm) { return :spool }

@@ -40,18 +40,17 @@ test "there's one hoop of a listed kind for each sieve, and a spool of 200 to 30
 }
 
 test "a size is refused only on a hoop that has to keep or drop it" {
-  expect flaw_of([(1, 19), (1, 12)]) == :too_close(0, 0)
-  expect flaw_of([(1, 30), (1, 19)]) == :too_close(1, 0)
-  expect flaw_of([(1, 30), (1, 19), (1, 9)], hoops: [6, 8]) == :too_close(1, 1)
-  expect flaw_of([(1, 30), (1, 22), (1, 19)], hoops: [6, 8]) == :too_close(2, 1)
+  expect flaw_of([(1, 19), (1, 12)]) == :too_close(0, 19, 8, [18, 20])
+  expect flaw_of([(1, 30), (1, 19)]) == :too_close(1, 19, 8, [18, 20])
+  expect flaw_of([(1, 30), (1, 19), (1, 9)], hoops: [6, 8]) == :too_close(1, 19, 8, [18, 20])
+  expect flaw_of([(1, 30), (1, 22), (1, 19)], hoops: [6, 8]) == :too_close(2, 19, 8, [18, 20])
   expect flaw_of([(1, 30), (1, 22), (1, 19)], hoops: [8, 6]) is none
   expect flaw_of([(1, 19), (1, 12), (1, 9)], hoops: [6, 8]) is none
 }
 
 test "the widths that are offered instead suit both of the size's hoops" {
-  expect nearest_widths(draft_of("A", [(1, 19), (1, 12)], [8], 400), 0) == [18, 20]
-  expect nearest_widths(draft_of("A", [(1, 30), (1, 19), (1, 9)], [8, 10], 400), 1) == [18]
-  expect nearest_widths(draft_of("A", [(1, 30), (1, 20), (1, 9)], [8, 10], 400), 1) == [21]
+  expect flaw_of([(1, 30), (1, 19), (1, 9)], hoops: [8, 10]) == :too_close(1, 19, 8, [18])
+  expect flaw_of([(1, 30), (1, 20), (1, 9)], hoops: [8, 10]) == :too_close(1, 20, 10, [21])
 }
 
 test "a number that's far too large is refused before it's multiplied" {

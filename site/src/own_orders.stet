@@ -1,11 +1,16 @@
-// The list of the player's own orders.
+// The list of the player's own orders, and the button that writes another.
+import icons { Icon }
 import ./bench
+import ./order_form { OrderForm }
 import ./ticket { Stars }
 
 pub view OwnOrders() {
+  var is_writing = false
+
   <section class="own-orders" aria-label="Your own orders">
     <div class="heading">
       <h3>"Your own orders"</h3>
+      <button on.click={@is_writing = true}><Icon name={icons.plus}/>"New order"</button>
     </div>
     if bench.own_orders.is_empty() {
       <p>"Write one, fill it, and dare a friend to use less wire."</p>
@@ -32,4 +37,5 @@ pub view OwnOrders() {
       </ul>
     }
   </section>
+  if @is_writing { <OrderForm on.close={@is_writing = false}/> }
 }

@@ -1,6 +1,7 @@
 // Steps and questions that the page tests share.
 import json
 import test_tabs { BoundingBox, BrowserTab, css, open_blank_tab }
+import ./design { Draft }
 import ./logbook { Logbook }
 import ./order { Order }
 import ./shelf { Shelf }
@@ -29,6 +30,28 @@ pub fn open_with(shelf: Shelf) -> BrowserTab {
   tab.store(:local, "shelf", json.encode(shelf))
   tab.visit("/")
   tab
+}
+
+// Opens the form and fills it in, without sending it.
+pub fn draw_up(tab: BrowserTab, draft: Draft) {
+  tab.click("New order")
+  tab.type("Title", draft.title)
+  tab.type("Sizes of bead", "{draft.beads.size}")
+  for lot, beads in draft.beads {
+    tab.type("Size {lot + 1} in mm", "{beads.mm}")
+    tab.type("How many of size {lot + 1}", "{beads.count}")
+  }
+
+  for level, notches in draft.hoops {
+    tab.type(css("label:nth-child({level + 1}) > [name=hoops]"), "{notches}")
+  }
+
+  tab.type("Spool in mm", "{draft.spool_mm}")
+}
+
+pub fn write_order(tab: BrowserTab, draft: Draft) {
+  draw_up(tab, draft)
+  tab.click("Write the order")
 }
 
 pub fn own_titles(tab: BrowserTab) -> List<Text> { tab.texts(css(".own-orders .title")) }
