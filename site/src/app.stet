@@ -1,4 +1,5 @@
 import icons { Icon }
+import widgets/dialog
 import widgets/shortcuts
 import widgets/tooltips
 import ./bead_picture { GlassColors }
@@ -8,6 +9,7 @@ import ./help { Help }
 import ./hints { ChalkNote }
 import ./hoop_view { HoopInHand }
 import ./own_orders { OwnOrders }
+import ./own_tools { OwnTools }
 import ./pickers { OrderPicker, SievePicker }
 import ./sound { SoundSwitch }
 import ./stand { Stand }
@@ -45,7 +47,9 @@ view Page() {
     </header>
     <main>
       <div class="brief">
-        <Ticket order={bench.order}/>
+        <Ticket order={bench.order}>
+          if bench.order.design is some(design) { <OwnTools key={bench.order.id} design={design}/> }
+        </Ticket>
         <Spool/>
         <ChalkNote/>
       </div>
@@ -61,6 +65,7 @@ view Page() {
       <OwnOrders/>
     </main>
     if @is_helping { <Help on.close={@is_helping = false}/> }
+    <dialog.ConfirmDialog/>
     <tooltips.Tooltips/>
   </div>
 }

@@ -74,16 +74,25 @@ pub fn entry_of(order: Order) -> Entry {
 
 pub fn open_order(id: Str) {
   if id == @order_id { return }
+  take_up(id)
+  @saved.change(it => it.open(id))
+}
+
+fn take_up(id: Str) {
   pick_up(0)
   @order_id = id
   forget_steps()
-  @saved.change(it => it.open(id))
 }
 
 // Opens this order of the player's own, after adding it if it's new.
 pub fn write_order(design: Design) {
   @shelf.change(it => it.add(design))
   open_order(order_of(design).id)
+}
+
+pub fn delete_order(design: Design) {
+  if @order.design == design { open_order(orders[0].id) }
+  @shelf.change(it => it.delete(design))
 }
 
 pub fn pick_up(level: Int) {
@@ -173,6 +182,8 @@ pub fn stars_earned(order: Order) -> Int {
 
 // Undo mustn't erase another tab's work, but most of what that tab saves leaves this wire alone.
 fn hear_other_tab() {
+  is_deleted = @order.id != @order_id
+  if is_deleted { take_up(orders[0].id) }
   if @job.weaves() != @known_weaves { forget_steps() }
 }
 

@@ -5,7 +5,7 @@ import ./order { Order }
 import ./rating { max_stars }
 import ./wording
 
-pub view Ticket(order: Order) {
+pub view Ticket(order: Order, children: view()) {
   <article class="ticket light">
     <h2 id="order-title" tabindex="-1">{order.title}</h2>
     <p class="note">{order.note}</p>
@@ -31,6 +31,7 @@ pub view Ticket(order: Order) {
     if bench.entry_of(order).best_mm is some(best_mm) {
       <p class="stamp">"Filled with {best_mm} mm"</p>
     }
+    children()
   </article>
 }
 

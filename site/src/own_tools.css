@@ -1,0 +1,6 @@
+.own-tools { display: flex; gap: 0.5rem; margin-top: 0.8rem }
+.own-tools button { border-color: #b49c72; background: #fff8; color: inherit }
+
+@media (max-width: 44rem) {
+  .own-tools { margin-top: 0.4rem }
+}

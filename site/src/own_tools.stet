@@ -1,0 +1,31 @@
+// The buttons on the ticket of one of the player's own orders.
+import icons { Icon }
+import widgets/dialog
+import ./bench
+import ./design { Design }
+import ./ticket
+
+pub view OwnTools(design: Design) {
+  var is_asking = false
+
+  // As a task, this takes its question with it if another tab deletes the order first.
+  task ask_before_deleting {
+    run while @is_asking
+
+    is_sure = await dialog.confirm(
+      "Delete “{design.title}”?",
+      detail: "Its wire, its record and its best weave go with it.",
+      accept: "Delete the order",
+      is_destructive: true,
+    )
+
+    @is_asking = false
+    if not is_sure { return }
+    bench.delete_order(design)
+    ticket.focus_title()
+  }
+
+  <div class="own-tools">
+    <button class="small" on.click={@is_asking = true}><Icon name={icons.trash_2}/>"Delete"</button>
+  </div>
+}

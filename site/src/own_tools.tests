@@ -1,0 +1,71 @@
+import json
+import test_tabs { css, open_tab, role, wait }
+import ./helpers { buttons, full_shelf, three_sizes }
+import ./playing {
+  choose_own, fill, open_with, own_titles, pick_up, shake_out, string_through, targets,
+  title_in_hand, wire_count, wire_left, write_order,
+}
+import ./shelf { Shelf }
+
+with test_tabs
+
+const first_title = "The baker's curtain"
+
+test "Delete asks first, and then takes the order from every tab with all that it had" {
+  set_time_limit(120s)
+  tab = open_with(full_shelf())
+  _ = fill(tab, [1, 3, 5, 1, 4])
+  expect not tab.is_visible("Delete")
+  choose_own(tab, 7)
+  _ = fill(tab, [1, 4, 8, 5])
+  second = open_tab("/")
+  tab.click("Delete")
+  expect tab.is_visible("Delete “7”?")
+  tab.click("Cancel")
+  expect title_in_hand(tab) == "7" and title_in_hand(second) == "7"
+
+  tab.click("Delete")
+  tab.click("Delete the order")
+  wait(1s)
+  expect title_in_hand(tab) == first_title and title_in_hand(second) == first_title
+  expect tab.is_focused(css(".ticket h2"))
+  tab.reload()
+  expect own_titles(tab).size == 19 and not own_titles(tab).has("7")
+  expect wire_count(tab) == 4 and tab.count(css("nav .earned")) == 3
+
+  write_order(tab, buttons("7"))
+  wait(1s)
+  expect wire_left(tab) == "400 mm" and tab.count(css(".stamp")) == 0 and targets(tab) == ""
+  expect own_titles(tab).last() == "7" and title_in_hand(second) == first_title
+}
+
+test "a tab goes to order 1 from whatever it was doing with an order that another deletes" {
+  set_time_limit(120s)
+  var shelf = Shelf()
+  shelf.add(three_sizes())
+  tab = open_with(shelf)
+  choose_own(tab, 1)
+  pick_up(tab, 1)
+  string_through(tab, [1, 9])
+  tab.click(each("Shake", "Delete", "Other end"))
+  tab.store(:local, "shelf", json.encode(Shelf()))
+  wait(1s)
+  expect title_in_hand(tab) == first_title and tab.count(css(".notch")) == 6
+  expect tab.is_visible("Shake") and tab.is_disabled("Undo") and tab.count(css("dialog")) == 0
+}
+
+test "a tab that slept through a deletion doesn't bring the order back, or string order 1" {
+  set_time_limit(120s)
+  tab = open_with(full_shelf())
+  choose_own(tab, 1)
+  string_through(tab, [1, 4, 8, 5])
+  tab.hide()
+  tab.store(:local, "shelf", json.encode(Shelf()), is_heard: false)
+  tab.show()
+  if each(false, true) { shake_out(tab) } else { string_through(tab, [6]) }
+  expect title_in_hand(tab) == first_title
+    and wire_left(tab) == "480 mm"
+    and tab.is_disabled("Undo")
+  expect tab.stored(:local, "shelf") == json.encode(Shelf())
+    and tab.count(css(".stamp, .award")) == 0
+}
