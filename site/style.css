@@ -23,6 +23,9 @@ body {
   background: radial-gradient(90rem 50rem at 50% 38%, #20394a, var(--bench) 62%, #0e181f) fixed var(--bench);
 }
 
+dialog { background: var(--bench) }
+dialog h2 { font: 600 1.55rem var(--font-heading); overflow-wrap: anywhere }
+
 @media (prefers-reduced-motion: reduce) {
   *, ::before, ::after { animation: none !important; transition: none !important }
 }

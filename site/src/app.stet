@@ -8,6 +8,7 @@ import ./hand
 import ./help { Help }
 import ./hints { ChalkNote }
 import ./hoop_view { HoopInHand }
+import ./link_opener { LinkRefusal }
 import ./own_orders { OwnOrders }
 import ./own_tools { OwnTools }
 import ./pickers { OrderPicker, SievePicker }
@@ -65,6 +66,7 @@ view Page() {
       <OwnOrders/>
     </main>
     if @is_helping { <Help on.close={@is_helping = false}/> }
+    <LinkRefusal/>
     <dialog.ConfirmDialog/>
     <tooltips.Tooltips/>
   </div>

@@ -90,6 +90,12 @@ pub fn write_order(design: Design) {
   open_order(order_of(design).id)
 }
 
+// The same for an order that comes in a link, with a weave that may be better than the player's.
+pub fn receive_order(design: Design, weaves: [List<Int>]) {
+  @shelf.change(it => it.receive(design, weaves))
+  open_order(order_of(design).id)
+}
+
 pub fn delete_order(design: Design) {
   if @order.design == design { open_order(orders[0].id) }
   @shelf.change(it => it.delete(design))

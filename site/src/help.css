@@ -1,5 +1,5 @@
-.help { width: min(36rem, 100% - 2rem); background: var(--bench) }
-h2 { font: 600 1.55rem var(--font-heading); outline: none }
+.help { width: min(36rem, 100% - 2rem) }
+h2 { outline: none }
 
 ul { display: grid; gap: 0.4rem; padding: 0; list-style: none }
 li { display: flex; align-items: center; gap: 0.6rem; margin: 0 }

@@ -1,5 +1,4 @@
-.order-form { width: min(27rem, 100% - 1.5rem); background: var(--bench) }
-h2 { font: 600 1.55rem var(--font-heading) }
+.order-form { width: min(27rem, 100% - 1.5rem) }
 
 .pair { display: flex; align-items: start; gap: 0.6rem }
 .pair label { flex: 1; min-width: 0 }
