@@ -37,11 +37,13 @@ test "the first fill sets the best weave, which outlasts the wire" {
   set_time_limit(120s)
   tab = open_buttons()
   expect wire_left(tab) == "400 mm" and targets(tab) == "" and tab.is_disabled("Hint")
+  expect tab.is_disabled("Share")
   string_through(tab, [1, 4, 8])
   expect status(tab) == "1 hole would leak the 36 mm amber."
   shake_out(tab)
   tab.press("h")
   expect targets(tab) == "" and tab.is_disabled("Hint") and tab.count(css(".chalk")) == 0
+  expect tab.is_disabled("Share")
 
   expect fill(tab, [1, 3, 4, 8, 5])
     == "Order filled with 301 mm of wire. That sets the best weave for this order."

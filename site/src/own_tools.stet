@@ -3,9 +3,11 @@ import icons { Icon }
 import widgets/dialog
 import ./bench
 import ./design { Design }
+import ./share { Share }
 import ./ticket
 
 pub view OwnTools(design: Design) {
+  var is_sharing = false
   var is_asking = false
 
   // As a task, this takes its question with it if another tab deletes the order first.
@@ -26,6 +28,10 @@ pub view OwnTools(design: Design) {
   }
 
   <div class="own-tools">
+    <button class="small" disabled={not bench.order.has_best_weave()} on.click={@is_sharing = true}>
+      <Icon name={icons.share_2}/>"Share"
+    </button>
     <button class="small" on.click={@is_asking = true}><Icon name={icons.trash_2}/>"Delete"</button>
   </div>
+  if @is_sharing { <Share design={design} on.close={@is_sharing = false}/> }
 }

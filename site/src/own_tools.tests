@@ -15,9 +15,10 @@ test "Delete asks first, and then takes the order from every tab with all that i
   set_time_limit(120s)
   tab = open_with(full_shelf())
   _ = fill(tab, [1, 3, 5, 1, 4])
-  expect not tab.is_visible("Delete")
+  expect not tab.is_visible("Delete") and not tab.is_visible("Share")
   choose_own(tab, 7)
   _ = fill(tab, [1, 4, 8, 5])
+  expect tab.is_visible("Delete") and tab.is_visible("Share")
   second = open_tab("/")
   tab.click("Delete")
   expect tab.is_visible("Delete “7”?")

@@ -1,0 +1,39 @@
+// The dialog that shows the link to the own order that's in hand.
+import browser
+import router
+import widgets/dialog
+import ./bench
+import ./design { Design }
+import ./link
+import ./rating
+
+pub view Share(design: Design, on.close) {
+  live fragment = link.fragment_for(design, bench.order.best_weaves)
+  live address = "{window.origin}{router.url.cut('#').0}#{@fragment}"
+  var notice = ""
+
+  action copy_link() {
+    skip if running
+
+    is_copied = await Clipboard.write(@address)
+    @notice = if is_copied {
+      "Copied."
+    } else {
+      "This browser wouldn't copy it, so copy it from the box."
+    }
+  }
+
+  <dialog.Dialog class="share dark" aria-label="Share this order" on.close={on.close()}>
+    <h2>"Dare a friend"</h2>
+    <p>
+      "This link carries “{design.title}” and its best weave, which takes "
+      "{rating.limit_mm(bench.order, rating.max_stars)} mm of wire."
+    </p>
+    <label>"Link" <textarea readonly value={@address}></textarea></label>
+    <p class="notice" role="status">{@notice}</p>
+    <footer>
+      <button on.click={on.close()}>"Close"</button>
+      <button class="primary" autofocus on.click={copy_link()}>"Copy the link"</button>
+    </footer>
+  </dialog.Dialog>
+}
