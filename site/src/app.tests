@@ -1,5 +1,6 @@
 import test_tabs { css, open_tab, role }
-import ./playing { choose_order, string_through, wire_count }
+import ./helpers { draft_of }
+import ./playing { choose_order, draw_up, string_through, title_in_hand, wire_count }
 
 with test_tabs
 
@@ -8,6 +9,7 @@ test "the help opens and closes, and its keys don't reach the hoop behind it" {
   string_through(tab, [1, 4])
   tab.click("How to play")
   expect tab.count(role(:dialog)) == 1
+  expect tab.has_text(role(:dialog), "Share gives you a link")
   tab.press("c")
   tab.click("Back to the bench")
   expect tab.count(role(:dialog)) == 0 and wire_count(tab) == 1
@@ -29,6 +31,41 @@ test "the page fits a phone, a tablet and a laptop" {
   expect not tab.overflows_horizontally(css("html"))
   hoop = tab.bounding_box(css(".hoop"))
   expect hoop.width >= 300.0 and hoop.y + hoop.height <= F64(height)
+}
+
+test "the form, the longest title and the widest beads fit a phone" {
+  set_time_limit(120s)
+  tab = open_tab("/")
+  tab.resize(340, 700)
+  draw_up(tab, draft_of("W".repeat(40), [(2, 40), (1, 39), (1, 25)], [12, 10], 3000))
+  tab.click("Write the order")
+  expect tab.count(css(".field-error")) == 1 and not tab.overflows_horizontally(css("dialog"))
+  expect tab.bounding_boxes(css("dialog input")).all(field => field.width >= 80.0)
+  tab.type("Size 3 in mm", "24")
+  tab.click("Write the order")
+  expect not tab.overflows_horizontally(css("html")) and tab.bounding_box(css(".ticket")).y >= 0.0
+  expect tab.bounding_box(css(".reel")).width >= 200.0
+  [kept, dropped] =
+    tab.bounding_boxes(css(".invitation g > circle")) else panic("two beads are shown")
+  expect kept.x + kept.width < dropped.x
+}
+
+test "an order can be written, shared and deleted by keyboard, and its title presses no tools" {
+  set_time_limit(120s)
+  tab = open_tab("/")
+  string_through(tab, [1, 4])
+  tab.press_in("New order", "enter")
+  for key in ["c", "s", "h", "backspace"] { tab.press(key) }
+  expect tab.value("Title") == "cs" and wire_count(tab) == 1 and tab.is_visible("Shake")
+  tab.press("enter")
+  expect title_in_hand(tab) == "cs"
+  string_through(tab, [8, 5, 1, 4])
+  for key in ["s", "s"] { tab.press(key) }
+  tab.press_in("Share", "enter")
+  for key in ["enter", "escape", "tab", "enter"] { tab.press(key) }
+  expect tab.copied() is some(link) and link.contains("#order=")
+  tab.press_in("Delete the order", "enter")
+  expect title_in_hand(tab) == "The baker's curtain" and wire_count(tab) == 1
 }
 
 test "nothing that someone could click or type makes the page panic" {

@@ -1,6 +1,7 @@
 // The dialog that explains the game.
 import widgets/dialog
 import widgets/shortcuts
+import ./shelf { most_orders }
 import ./toolbar
 
 pub view Help(on.close) {
@@ -21,6 +22,19 @@ pub view Help(on.close) {
     <p>
       "Then shake. A sieve is judged on all its holes, so a lucky shake won't hide a leak. The less "
       "wire you use, the more stars you earn."
+    </p>
+    <h3>"Your own orders"</h3>
+    <p>
+      "Press New order to choose the beads, the hoops and the spool. You can keep {most_orders}. An order can't be "
+      "edited, but the form starts from the one in hand if it's yours, and Delete removes it."
+    </p>
+    <p>
+      "The first fill sets an order's best weave, and one with less wire replaces it. Hint and the stars go by "
+      "that weave, so your stars can fall when someone beats it."
+    </p>
+    <p>
+      "Once there's a best weave, Share gives you a link to send. It adds the order to your friend's, unstrung. "
+      "If they use less wire, their link brings you the new best weave, and leaves your wire and record alone."
     </p>
     <h3>"Keys"</h3>
     <p>"Tab to the rim, go round it with the arrow keys, and tie the wire with Enter."</p>

@@ -5,12 +5,15 @@ import ./vector { Vector, hoop_radius_mm, radius_mm }
 import ./wording
 
 pub view Invitation(kept: Lot, dropped: Lot) {
+  // Two wide beads move apart, so that they don't overlap.
+  spread = max(radius_mm(kept.width) + radius_mm(dropped.width) - 32.0, 0.0) / 2.0
+
   <g class="invitation">
     <circle class="cloth" r={hoop_radius_mm}/>
     <text class="lead" y="-28">"Stretch the wire from notch to notch,"</text>
     <text class="lead" y="-22">"until every hole is too small for the {kept.glass.name}."</text>
-    <Sample lot={kept} x={-16.0} verb="Keep"/>
-    <Sample lot={dropped} x={18.0} verb="Drop"/>
+    <Sample lot={kept} x={-16.0 - spread} verb="Keep"/>
+    <Sample lot={dropped} x={18.0 + spread} verb="Drop"/>
   </g>
 }
 

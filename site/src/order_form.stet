@@ -46,7 +46,7 @@ pub view OrderForm(on.close) {
         <legend>"Beads, from the largest down"</legend>
         for lot in 0..@size_count {
           beads = @start.beads.get(lot)
-          <div class="pair">
+          <div class="lot">
             <Swatch class="swatch" glass={glasses[lot]} scale={1.0 - 0.2 * F64(lot)}/>
             <label>
               "Size {lot + 1} in mm"
@@ -57,7 +57,7 @@ pub view OrderForm(on.close) {
               />
             </label>
             <label>
-              "How many of size {lot + 1}"
+              <span>"How many"<span class="sr-only">" of size {lot + 1}"</span></span>
               <input
                 name="beads[{lot}].count"
                 inputmode="numeric"
@@ -70,7 +70,7 @@ pub view OrderForm(on.close) {
           "Each size is {design.narrowest_mm} to {design.widest_mm} mm, with 1 to {design.most_beads} beads."
         </small>
       </fieldset>
-      <div class="pair">
+      <div class="hoops">
         for level in 0..@size_count - 1 {
           <label>
             "{wording.capitalized(wording.place_name(level, @size_count - 1))}'s notches"

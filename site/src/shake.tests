@@ -1,5 +1,6 @@
+import ./design
 import ./geometry { fits }
-import ./helpers { stack_of }
+import ./helpers { draft_of, stack_of }
 import ./order { Order }
 import ./order_book { orders }
 
@@ -50,6 +51,27 @@ test "whatever the weave, a shake ends with no bead above a hole that it belongs
   batch = finished(order, weaves, seed).batch
   above = batch.beads.filter(bead => bead.level < bead.lot)
   expect above.all(bead => batch.sieves[bead.level].openings(order.lots[bead.lot].width).is_empty())
+}
+
+// These are the most beads, the widest and the closest in size that an own order can have. Each
+// weave leaves few ways through.
+const crowds: List<(List<(Int, Int)>, List<Int>, List<List<Int>>)> = [
+  ([(3, 40), (18, 8)], [8], [[0, 3, 7, 4]]),
+  ([(1, 32), (5, 31)], [8], [[3, 6, 2, 7]]),
+  ([(1, 26), (8, 25)], [6], [[0, 2, 4, 0, 3, 1, 4]]),
+  ([(8, 26), (1, 24)], [6], [[0, 2, 4, 0, 3, 1, 4]]),
+  ([(1, 26), (1, 24), (20, 14)], [6, 9], [[0, 2, 4, 0, 3, 1, 4], [6, 7, 3, 8, 5, 3, 0, 5, 2, 1]]),
+  ([(20, 11), (20, 10), (20, 8)], [12, 12], [[0, 6], [0, 6]]),
+]
+
+test "a shake of the most crowded own orders gets every smaller bead through" {
+  set_time_limit(120s)
+  (sizes, hoops, weaves) = crowds[each(0..crowds.size)]
+  order = design.order_of(design.approve(draft_of("Crowd", sizes, hoops, 3000)))
+  for seed in 0..4 {
+    shake = finished(order, weaves, seed)
+    expect shake.batch.beads.all(bead => bead.level >= bead.lot) and shake.seconds < 20.0
+  }
 }
 
 test "a bead is only ever seen falling where it fits, and never outside the rim" {

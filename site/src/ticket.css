@@ -83,10 +83,13 @@ li { margin: 0 }
   .swatch { width: 1.5rem; height: 1.5rem }
   .stamp { position: absolute; inset: -0.3rem 0.3rem auto auto; margin: 0; background: #f8efdc; font-size: 0.65rem }
 
+  /* A player's own title may be long enough to run under the stamp. */
+  .own h2::before { content: ""; float: right; width: 7.5rem; height: 1rem }
+
   .spool { grid-template-columns: 1fr auto; gap: 0.1rem 0.75rem; align-items: center }
   .left { font-size: 0.8rem }
   .left b { font-size: 1.15rem }
-  .reel { padding-block: 0.15rem }
+  .reel { grid-column: 1; padding-block: 0.15rem }
   .coil { height: 0.8rem }
   .targets { grid-area: 1 / 2 / 3; font-size: 0.8rem }
 }

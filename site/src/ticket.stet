@@ -6,7 +6,7 @@ import ./rating { max_stars }
 import ./wording
 
 pub view Ticket(order: Order, children: view()) {
-  <article class="ticket light">
+  <article class="ticket light" class.own={order.design is not none}>
     <h2 id="order-title" tabindex="-1">{order.title}</h2>
     <p class="note">{order.note}</p>
     <ul>
