@@ -3,7 +3,7 @@
 A puzzle in a web page. A bead maker has a mixed batch, an empty hoop and very little wire. Stretch
 one wire from notch to notch until every hole holds back the large glass beads, and then shake the
 small ones through. There are ten orders, and the last four need two stacked sieves to separate
-three sizes.
+three sizes. You can also write orders of your own, and dare a friend to use less wire.
 
 Click or drag from notch to notch, or use the arrow keys and Enter. Each hole shows the largest
 circle that fits through it, and is flagged if it would leak. When none is, press Shake. Spare wire
@@ -29,7 +29,8 @@ It's written in Stet, whose pages are experimental, and it has only been tried i
 of 6, 8, 9, 10 or 12 even notches for each sieve, and a spool of 200 to 3000 mm. Each size is a whole
 8 to 40 mm, is smaller than the last, and has 1 to 20 beads. Count × width × width, summed over the
 sizes, is 6000 at most. Characters are Unicode code points, and titles are compared exactly. Nothing
-checks that an order can be filled.
+checks that an order can be filled. With one of the ten in hand, the form starts from a plain
+example with no title.
 
 **Six pairs of hoop and size are refused,** where that hoop has to keep or drop that size. Each
 allows a hole that the bead truly fits, with too little to spare for the grid to find. Turning the
@@ -108,17 +109,26 @@ circles' centers, except where a row says "true circle". No proof says what a vi
 |-|-|-|
 | A bead passes a hole only if its circle fits inside it | A bead goes down a level just when its circle fits at the place that's tried. A circle that fits has no wire inside it, and doesn't cross the rim. No bead is ever below a sieve that has no room for it. (batch, geometry) | That the animation shows a bead at its true size, falling at that same place, and that a shake ends and gets all the small beads through |
 | The page finds the largest circle in each hole | Every circle that's listed fits, in its own hole. No circle of 1 mm or more fits anywhere unless its hole is listed with one that's at least as wide. The search ends. No true circle is 0.115 mm wider than its hole's listed one, of which 0.1 mm is the rounding down. (survey, patch, true_circle) | That the circles, colors and flags are drawn from its answer |
-| A sieve is judged on all its holes | It's called leaky just when there's somewhere that a kept bead fits, and each such hole is counted once. It's called sound just when there isn't, and the next size fits somewhere. It's always called leaky if a true circle 0.015 mm wider than the bead fits. (sieve, true_circle) | That in the ten orders, neither that last 0.015 mm nor the rounding of the notches changes any verdict. The test goes through every hole that's so close |
+| A sieve is judged on all its holes | It's called leaky just when there's somewhere that a kept bead fits, and each such hole is counted once. It's called sound just when there isn't, and the next size fits somewhere. It's always called leaky if a true circle 0.015 mm wider than the bead fits. (sieve, true_circle) | That in the ten orders and in any own order, neither that last 0.015 mm nor the rounding of the notches changes any verdict. The test goes through every hole that's so close |
 | A lucky shake can't fill an order | A new logbook has no records, and a delivery is the only change to one that touches them. It fills the order just when every hoop's wire leaves no room for its own size and room for the next, and it keeps the least wire. No shake of such a stack takes a bead below its own level. (logbook, stack, shake) | That the page delivers when a shake ends and not before, and that the line under the hoop agrees. A record that's read from the browser is taken on trust, and no claim stops the page from replacing the whole logbook |
 | Beads held and fallen add up to the batch, size by size | No bead is lost, gained or changed in size, and each size's tally adds up to its count. A shake starts with its order's beads on its stack's top sieve, keeps those beads and sieves throughout, and moves no bead up. (batch, shake) | That the shake on show is of the stack on the bench, which is a `tested claim`, and that the table and both pictures show its tally |
 | The wire is limited | Each stretch costs its length to the nearest millimeter. The wire that's used counts every stretch on every hoop, and is never more than the spool holds. Unpicking, or changing ends, needs no more wire. (hoop, strand, job) | Where the notches are, and when the page says that the wire can go no further |
 | A stretch is refused only for a reason | No stretch is ever strung twice. A tie succeeds just when the notch is there, the stretch is new and the wire reaches, and then adds just that stretch. Otherwise it changes nothing, and gives the right reason and shortfall. (strand, job) | The words for each reason, and when they come and go |
 | Work that's saved comes back | A job that's restored from its own weaves is the same job. Any other weave is followed from its start, and stops short only at a notch that the restored job would refuse. A save replaces an order's weaves just when they're the ones that its caller says it saw, and leaves the other orders alone. No other change to a logbook touches a weave. (job, logbook) | The JSON and the browser's storage, a second tab, that the page passes the weaves that it saw, and Undo |
 | Spare wire earns stars | Three go to as little wire as the best weave takes, two to anything up to halfway from there to the whole spool, and one to the rest of the spool. (rating) | That each order's best weave fills it, and the stars that are drawn |
+| An own order keeps to the limits | The check that the form and a link share accepts an order just when it's within the limits above and has none of the six pairs. No other order can be saved. (design) | That those six pairs are misjudged and no others are, the nearest sizes, reading the form's fields, the words of a refusal, and that the hoops get the notches that were asked for |
+| An own order's best weave fills it, and never gets longer | A best weave can be strung whole from its spool, and leaves each sieve no room for its own size and room for the next. A fill or a link replaces it just when there was none or the new one uses less wire. While the order is kept, nothing removes or lengthens it. (shelf, survey) | That Hint, the stars and Share go by it, and what the line under the hoop says. A save that's changed by hand can hold a longer weave, so long as that fills the order |
+| No link fills an order, or changes a wire or a record | Taking in a link's order and weave changes no own order's wire or record. It succeeds just when the weave fills the order and there's room for it, and otherwise changes nothing. Only a delivery that fills an own order sets its record. (shelf) | Writing and reading the link, that the page does no more with one than that and opening its order, and so that the ten are untouched |
+| A player keeps 20 orders | There are never more, and none is there twice. A new one is refused just when there are 20. One that's written goes last, with no wire, record or best weave. Deleting one takes all three, and leaves the rest as they were. A save or a delivery doesn't bring it back. (shelf) | The list, that Delete asks first, and that every tab goes to order 1 |
 
 Two things are checked at run time, on every call: that the sieves which the bench has measured have
 the job's own wires (`Stack.new`), and that a changed strand is on the hoop that it replaces
 (`Job.restring`).
+
+An own order's limits and best weave are also checked whenever its save is read. So a change to the
+geometry or to the rules of stringing could make people's own orders unreadable, and `stet check`
+stops one until it's been accepted. The claims about a best weave assume that the search for room
+ends, which is only tested.
 
 Everything else is only tested, including the mouse, touch and keys. The survey is also compared with
 a plain ruler on generated weaves, and generated sessions check that every shake gives its result and
@@ -131,11 +141,12 @@ It's all in site/src, with each file's tests and styles beside it.
 - **Rules,** which have no vars or views: geometry, patch, survey and sieve measure and judge the
   holes, and true_circle bounds their error, with lemmas in inequalities. hoop, strand and job string
   the wire, and stack pairs a job with its sieves. batch keeps track of the beads. order, order_book,
-  rating and logbook are the game round them.
+  rating and logbook are the game round them. design has the limits on an own order, shelf keeps
+  those orders, and link writes and reads what's shared.
 - **Motion and shapes:** vector, outline, body and shake. No rule depends on their floats.
-- **State:** bench, hand and shaker.
+- **State:** bench, hand, shaker and link_opener.
 - **Views:** app, and the rest.
 
 The page uses Stet's look, icons, tabs, dialog, tooltips, shortcuts, list_keys, undo and data_table.
 It leaves out toasts, since a message about the wire belongs beside the hoop and has to stay until
-the next move or shake.
+the next move or shake. A refused link gets a dialog, so that it isn't missed as the page opens.

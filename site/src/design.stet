@@ -116,6 +116,7 @@ pub fn approve(draft: Draft) -> Design {
   trimmed
 }
 
+// Its id is the design itself, so it's the same in every tab and is never one of the ten's.
 pub fn order_of(design: Design, best_weaves: [List<Int>] = []) -> Order {
   require best_weaves.is_empty() or best_weaves.size == design.hoops.size
   claim result.spool_mm == design.spool_mm and result.best_weaves == best_weaves

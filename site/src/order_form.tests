@@ -114,3 +114,12 @@ test "a hole of exactly 25 mm leaks beads of that size, and lets them through wh
   expect fill(tab, [1, 3, 5, 1, 4, 2, 5]).starts_with("Order filled with 548 mm")
   expect tally_rows(tab) == ["4 0 4", "0 4 4"]
 }
+
+test "an order can still be written and filled when nothing can be saved" {
+  set_time_limit(120s)
+  tab = open_tab("/")
+  tab.set_storage_full(true)
+  write_order(tab, buttons())
+  expect fill(tab, [1, 4, 8, 5]).starts_with("Order filled with 284 mm")
+  expect title_in_hand(tab) == "Buttons" and not tab.is_disabled("Share")
+}
