@@ -75,6 +75,12 @@ pub fn Shelf.orders(self) -> List<Order> {
 
 // The wire that the order's best weave takes, if it has one.
 pub fn Shelf.best_mm(self, design: Design) -> Int? {
+  claim if @cards.get(design) is some(card) and not card.best_weaves.is_empty() {
+    result == Job.restore(order_of(design), card.best_weaves).used_mm()
+  } else {
+    result is none
+  }
+
   weaves = @card(design).best_weaves
   if weaves.is_empty() { none } else { strung(design, weaves).used_mm() }
 }

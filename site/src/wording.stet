@@ -1,7 +1,8 @@
 // What the page says about a sieve, and about an order that it refuses.
 import ./batch { Batch }
 import ./design {
-  Flaw, longest_spool_mm, longest_title, most_beads, most_bulk, narrowest_mm, notch_counts, shortest_spool_mm, widest_mm,
+  Flaw, longest_spool_mm, longest_title, most_beads, most_bulk, narrowest_mm, notch_counts,
+  shortest_spool_mm, widest_mm,
 }
 import ./geometry { Width }
 import ./order { Lot }
@@ -53,14 +54,17 @@ pub fn explain_flaw(flaw: Flaw) -> Text {
   match flaw {
     :title => "The title must have 1 to {longest_title} characters."
     :shape => "There must be two sizes and one hoop, or three sizes and two hoops."
-    :width(lot) => "Size {lot + 1} must be a whole number of millimeters from {narrowest_mm} to {widest_mm}."
+    :width(lot) =>
+      "Size {lot + 1} must be a whole number of millimeters from {narrowest_mm} to {widest_mm}."
     :not_smaller(lot) => "Size {lot + 1} must be smaller than size {lot}."
     :count(lot) => "There must be 1 to {most_beads} beads of size {lot + 1}, as a whole number."
-    :too_bulky(bulk) => "The batch needs fewer or smaller beads to fit the hoop: count × width × width "
-      + "comes to {bulk}, and {most_bulk} is the most."
+    :too_bulky(bulk) =>
+      "The batch needs fewer or smaller beads to fit the hoop: count × width × width "
+        + "comes to {bulk}, and {most_bulk} is the most."
     :notches => "A hoop must have {one_of(notch_counts)} notches."
-    :too_close(_, mm, notches, nearest_mm) => "A hoop of {notches} notches has holes that are too close to "
-      + "{mm} mm to judge, so use {one_of(nearest_mm)} mm or another hoop."
+    :too_close(_, mm, notches, nearest_mm) =>
+      "A hoop of {notches} notches has holes that are too close to "
+        + "{mm} mm to judge, so use {one_of(nearest_mm)} mm or another hoop."
     :spool => "The spool must be a whole number of millimeters from {shortest_spool_mm} to {longest_spool_mm}."
   }
 }
@@ -73,8 +77,10 @@ fn one_of(numbers: [Int]) -> Text {
 
 pub fn explain_rejection(rejection: Rejection) -> Text {
   match rejection {
-    :shelf_is_full => "You have {most_orders} orders of your own, which is the most, so delete one first."
-    :cant_be_strung => "Its weave breaks a rule of stringing, or needs more wire than its spool holds."
+    :shelf_is_full =>
+      "You have {most_orders} orders of your own, which is the most, so delete one first."
+    :cant_be_strung =>
+      "Its weave breaks a rule of stringing, or needs more wire than its spool holds."
     :doesnt_fill => "Its weave doesn't fill its order."
   }
 }
