@@ -22,6 +22,8 @@ It's written in Stet, whose pages are experimental, and it has only been tried i
 
 - An own order's best weave fills it, wherever it came from, and never gets longer.
 - No link fills an order, or changes anyone's wire or record.
+- Changing a spool never fills an order, and never changes a record.
+- A change of spool that's refused or canceled leaves everything that's saved as it was.
 - In every order that can be made, a hole passes each of its sieve's two sizes just when that bead
   truly fits.
 
@@ -52,6 +54,16 @@ hoop doesn't cure any of them. The form names the nearest sizes that the order's
   first of the ten that's unfilled.
 - **Delete** removes an order with its wire, record and best weave, and any tab that had it in hand
   goes to order 1. A move or a shake in a tab that slept through that doesn't bring it back.
+- **"Change spool"** is the only way to edit an order. The order stays in hand and in its place, with
+  its wire, record and best weave, and a link that was shared earlier is now for a different order.
+  A new length calls off a shake, and takes away the reason for a refusal. Any other tab that had
+  the order in hand goes to order 1.
+- **A new spool is refused** if it isn't a whole 200 to 3000 mm, if it's shorter than the wire that's
+  strung or than the best weave, or if it would make the order the same as another of the player's.
+- **A spool may be shorter than the record,** where a link has brought a better weave. The stamp
+  stays, and the list shows three empty stars until the order is filled again or the spool is longer.
+- **Undo and Redo outlast a change of spool,** and don't take it back. A step that needs more wire
+  than the spool now holds is refused with the shortfall, and can be taken once the spool is longer.
 - **A link** has the order and its best weave after its `#`, so no server sees them. Whatever follows
   a `#` is taken for a link, and leaves the address whether it's accepted or refused. It's refused if
   it can't be read, if the form would refuse its order, or if its weave can't be strung whole or
