@@ -116,6 +116,14 @@ pub fn approve(draft: Draft) -> Design {
   trimmed
 }
 
+// The same order on another spool, or none if that's outside the limits.
+pub fn with_spool(design: Design, spool_mm: Int) -> Design? {
+  claim (result is none) == not (200 <= spool_mm <= 3000)
+  claim if result is some(changed) { changed == Draft { ..design, spool_mm } }
+
+  Design.of(Draft { ..design, spool_mm })
+}
+
 // Its id is the design itself, so it's the same in every tab and is never one of the ten's.
 pub fn order_of(design: Design, best_weaves: [List<Int>] = []) -> Order {
   require best_weaves.is_empty() or best_weaves.size == design.hoops.size

@@ -1,7 +1,7 @@
 // The player's own orders, each with its wire, its record and its best weave. They're saved apart
 // from the logbook, so nothing here can touch the ten.
 import json { Json }
-import ./design { Design, order_of }
+import ./design { Design, Draft, order_of, with_spool }
 import ./job { Job }
 import ./logbook { Entry }
 import ./order { Order }
@@ -11,6 +11,13 @@ import ./survey { finds_room }
 pub const most_orders = 20
 
 pub type Rejection = shelf_is_full | cant_be_strung | doesnt_fill
+
+pub type SpoolRefusal =
+  | order_is_gone
+  | out_of_range
+  | shorter_than_wire(mm: Int)
+  | shorter_than_best(mm: Int)
+  | same_as_another
 
 data Card { entry: Entry = Entry {}, best_weaves: List<List<Int>> = [] }
 Card is Json
@@ -31,10 +38,11 @@ pub type Shelf { cards: Map<Design, Card> = Map() }
     }
   }
   // Only a delivery sets a record, and only a save strings a wire. So a link does neither.
-  claim every method except [deliver, delete] {
+  // A change of spool moves both to the new design, and claims that they arrive as they were.
+  claim every method except [deliver, delete, change_spool] {
     every design: Design { @entry(design).best_mm == (old self).entry(design).best_mm }
   }
-  claim every method except [save_weaves, delete] {
+  claim every method except [save_weaves, delete, change_spool] {
     every design: Design { @entry(design).weaves == (old self).entry(design).weaves }
   }
 
@@ -166,6 +174,48 @@ pub fn Shelf.save_weaves(edit self, design: Design, weaves: [List<Int>], seen: [
   claim @leaves_the_others(old self, design)
 
   if @has(design) and @entry(design).weaves == seen { @cards[design].entry.weaves = weaves }
+}
+
+// The wire that's on the order's hoops.
+fn Shelf.wire_mm(self, design: Design) -> Int { strung(design, @entry(design).weaves).used_mm() }
+
+// Gives an order another spool, and returns the design that it goes by from now on.
+pub fn Shelf.change_spool(edit self, design: Design, spool_mm: Int) -> Design {
+  spec before = old self
+  spec wanted = Draft { ..design, spool_mm }
+  claim succeeds
+    == (before.has(design)
+      and 200 <= spool_mm <= 3000
+      and before.wire_mm(design) <= spool_mm
+      and (before.best_mm(design) else 0) <= spool_mm
+      and (wanted == design or every other, _ in before.cards { other != wanted }))
+  claim if fails or wanted == design { identical(self, before) }
+
+  // Every order keeps its place, its wire, its record and its best weave.
+  claim @cards.values() == before.cards.values()
+  claim if succeeds {
+    result == wanted
+      and @designs() == before.designs().map(other => if other == design { result } else { other })
+      and @card(result) == before.card(design)
+  }
+
+  if not @has(design) { fail SpoolRefusal.order_is_gone }
+  changed = with_spool(design, spool_mm) else fail SpoolRefusal.out_of_range
+  if changed == design { return changed }
+
+  // The refusal names the longer of the two, since the spool has to hold both.
+  (wire_mm, best_mm) = (@wire_mm(design), @best_mm(design) else 0)
+  if spool_mm < best_mm and wire_mm <= best_mm { fail SpoolRefusal.shorter_than_best(best_mm) }
+  if spool_mm < wire_mm { fail SpoolRefusal.shorter_than_wire(wire_mm) }
+  if @has(changed) { fail SpoolRefusal.same_as_another }
+
+  var cards = Map<Design, Card>()
+  for other, card in @cards {
+    cards[if other == design { changed } else { other }] = card
+  }
+
+  @cards = cards
+  changed
 }
 
 pub fn Shelf.delete(edit self, design: Design) {

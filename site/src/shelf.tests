@@ -97,6 +97,55 @@ test "twenty orders are kept, oldest first, and one of them can still be opened"
   expect titles.join(" ") == "1 3 4 5 6 7 8 9 10 11 12 13 14 15 16 17 18 19 20 1"
 }
 
+test "a spool changes just when it holds the wire and the best weave, and nothing else does" {
+  set_time_limit(120s)
+  var shelf = full_shelf()
+  (design, wire, best) = (buttons("3"), each(Weave.long, :short), each(Weave.middling, :short))
+  shelf.deliver(design, [Weave.long.notches])
+  shelf.receive(design, [best.notches])
+  shelf.save_weaves(design, [wire.notches], seen: [])
+  saved = json.encode(shelf)
+  (wire_mm, best_mm) = (wire.mm else 0, best.mm else 0)
+  for spool_mm in [199, 200, 283, 284, 300, 301, 354, 355, 400, 3000, 3001] {
+    var trial = copy shelf
+    if spool_mm is 199 | 3001 {
+      expect trial.change_spool(design, spool_mm) fails SpoolRefusal.out_of_range
+    } else if spool_mm >= max(wire_mm, best_mm) {
+      changed = trial.change_spool(design, spool_mm)
+      expect changed == Draft { ..design, spool_mm } and trial.wire_mm(changed) == wire_mm
+      expect json.encode(trial) == saved.replace(json.encode(design), json.encode(changed))
+      expect json.try_decode<Shelf>(json.encode(trial)) == trial
+      continue
+    } else if wire == :long {
+      expect trial.change_spool(design, spool_mm) fails SpoolRefusal.shorter_than_wire(355)
+    } else {
+      expect trial.change_spool(design, spool_mm) fails SpoolRefusal.shorter_than_best(mm)
+        and mm == best_mm
+    }
+
+    expect json.encode(trial) == saved
+  }
+}
+
+test "a change of spool can't merge two orders, or bring back one that's gone" {
+  var shelf = Shelf()
+  shelf.add(buttons())
+  longer = shelf.change_spool(buttons(), 500)
+  expect shelf.change_spool(buttons(), 600) fails SpoolRefusal.order_is_gone
+  shelf.add(buttons())
+  expect shelf.change_spool(buttons(), 500) fails SpoolRefusal.same_as_another
+  expect shelf.designs() == [longer, buttons()]
+}
+
+test "a stack's spool has to hold the wire on both its hoops" {
+  var shelf = Shelf()
+  shelf.add(three_sizes())
+  shelf.save_weaves(three_sizes(), [[7, 4, 0, 3], [6, 7, 3, 8, 5, 3, 0, 5, 2, 1]], seen: [])
+  expect shelf.change_spool(three_sizes(), 970) fails SpoolRefusal.shorter_than_wire(971)
+  changed = shelf.change_spool(three_sizes(), 971)
+  expect shelf.wire_mm(changed) == 971
+}
+
 test "a save isn't read if its best weave leaks or its order breaks a limit" {
   var shelf = Shelf()
   shelf.receive(buttons(), [Weave.short.notches])
