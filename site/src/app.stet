@@ -49,7 +49,9 @@ view Page() {
     <main>
       <div class="brief">
         <Ticket order={bench.order}>
-          if bench.order.design is some(design) { <OwnTools key={bench.order.id} design={design}/> }
+          if bench.order.design is some(design) {
+            <OwnTools key={bench.orders_taken_up} design={design}/>
+          }
         </Ticket>
         <Spool/>
         <ChalkNote/>

@@ -23,6 +23,10 @@ pub live own_orders = @shelf.value.orders()
 var order_id = order_with(@saved.value.last_opened).id
 pub var level = 0
 
+// Goes up whenever another order is taken in hand. The id can't tell that, since an own order's
+// changes with its spool.
+pub var orders_taken_up = 0
+
 // Why the last thing that the player tried didn't happen. It hides whatever else the status line
 // would say, so anything that has newer news for that line has to forget it.
 pub var refusal: Refusal? = none
@@ -81,6 +85,7 @@ pub fn open_order(id: Str) {
 fn take_up(id: Str) {
   pick_up(0)
   @order_id = id
+  @orders_taken_up += 1
   forget_steps()
 }
 
@@ -94,6 +99,16 @@ pub fn write_order(design: Design) {
 pub fn receive_order(design: Design, weaves: [List<Int>]) {
   @shelf.change(it => it.receive(design, weaves))
   open_order(order_of(design).id)
+}
+
+// The order in hand gets a new id, but it isn't taken up afresh, so its sieve and its steps stay.
+pub fn change_spool(spool_mm: Int) {
+  design = @order.design else panic("only an own order's spool can be changed")
+  if spool_mm == design.spool_mm { return }
+  id = order_of(@shelf.change(it => it.change_spool(design, spool_mm))).id
+  @order_id = id
+  forget_refusal()
+  @saved.change(it => it.open(id))
 }
 
 pub fn delete_order(design: Design) {

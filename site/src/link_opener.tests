@@ -1,22 +1,12 @@
 import test_tabs { BrowserTab, css, open_tab, wait }
 import ./design { Draft }
 import ./helpers { buttons, draft_of, full_shelf }
-import ./link
 import ./playing {
-  choose_order, choose_own, fill, open_with, own_stars, own_titles, string_through, targets,
-  title_in_hand, wire_count, wire_left, write_order,
+  choose_order, choose_own, fill, link_to, open_with, own_stars, own_titles, saves, string_through,
+  targets, title_in_hand, wire_count, wire_left, write_order,
 }
 
 with test_tabs
-
-// The notches are numbered as on the page.
-fn link_to(order: Draft, notches: [Int]) -> Text {
-  "/#{link.fragment_for(order, [notches.map(notch => notch - 1)])}"
-}
-
-fn saves(tab: BrowserTab) -> List<Text?> {
-  [tab.stored(:local, "logbook"), tab.stored(:local, "shelf")]
-}
 
 fn refusal(tab: BrowserTab) -> Text { tab.texts(css(".link-refusal p")).join(" ") }
 

@@ -110,7 +110,7 @@ fn write(typed: Typed) {
   }
 }
 
-fn whole(typed: Str) -> Int? { unicode.trim(typed).to_int() }
+pub fn whole(typed: Str) -> Int? { unicode.trim(typed).to_int() }
 
 fn refusal(flaw: Flaw) -> calls.CallError {
   field: Text? = match flaw {

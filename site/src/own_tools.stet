@@ -4,9 +4,11 @@ import widgets/dialog
 import ./bench
 import ./design { Design }
 import ./share { Share }
+import ./spool_form { SpoolForm }
 import ./ticket
 
 pub view OwnTools(design: Design) {
+  var is_changing_spool = false
   var is_sharing = false
   var is_asking = false
 
@@ -28,10 +30,14 @@ pub view OwnTools(design: Design) {
   }
 
   <div class="own-tools">
+    <button class="small" on.click={@is_changing_spool = true}>
+      <Icon name={icons.spool}/>"Change spool"
+    </button>
     <button class="small" disabled={not bench.order.has_best_weave()} on.click={@is_sharing = true}>
       <Icon name={icons.share_2}/>"Share"
     </button>
     <button class="small" on.click={@is_asking = true}><Icon name={icons.trash_2}/>"Delete"</button>
   </div>
+  if @is_changing_spool { <SpoolForm on.close={@is_changing_spool = false}/> }
   if @is_sharing { <Share design={design} on.close={@is_sharing = false}/> }
 }

@@ -2,6 +2,7 @@
 import json
 import test_tabs { BoundingBox, BrowserTab, css, open_blank_tab }
 import ./design { Draft }
+import ./link
 import ./logbook { Logbook }
 import ./order { Order }
 import ./shelf { Shelf }
@@ -53,6 +54,27 @@ pub fn write_order(tab: BrowserTab, draft: Draft) {
   draw_up(tab, draft)
   tab.click("Write the order")
 }
+
+// Copies the link to the order in hand, and returns all that follows its origin.
+pub fn share(tab: BrowserTab) -> Text {
+  tab.click("Share")
+  address = tab.value("Link")
+  tab.click("Copy the link")
+  expect tab.copied() == address and tab.is_visible("Copied.") and address.starts_with("http")
+  tab.click("Close")
+  "/#{address.cut_text("/#").1 else panic("the link has no fragment")}"
+}
+
+// The notches are numbered as on the page.
+pub fn link_to(order: Draft, notches: [Int]) -> Text {
+  "/#{link.fragment_for(order, [notches.map(notch => notch - 1)])}"
+}
+
+pub fn saves(tab: BrowserTab) -> List<Text?> {
+  [tab.stored(:local, "logbook"), tab.stored(:local, "shelf")]
+}
+
+pub fn complaints(tab: BrowserTab) -> List<Text> { tab.texts(css(".field-error, .form-error")) }
 
 pub fn own_titles(tab: BrowserTab) -> List<Text> { tab.texts(css(".own-orders .title")) }
 

@@ -76,7 +76,8 @@ fn advance(seconds: F64) {
 }
 
 // A shake says nothing about a sieve that has since been changed, so the beads go back in the tray.
-// They stay when only the order's best weave changes, as it may when a shake ends.
+// A new spool sends them back too, by changing the order's id. They stay when only the order's best
+// weave changes, as it may when a shake ends.
 task gather_beads {
   restart on bench.order.id, bench.job.strands
 

@@ -1,21 +1,11 @@
-import test_tabs { BrowserTab, css, open_tab }
+import test_tabs { css, open_tab }
 import ./helpers { buttons, three_sizes }
 import ./playing {
-  fill, own_stars, own_titles, pick_up, shake_out, status, string_through, tally_rows, targets,
-  title_in_hand, wire_count, write_order,
+  fill, own_stars, own_titles, pick_up, shake_out, share, status, string_through, tally_rows,
+  targets, title_in_hand, wire_count, write_order,
 }
 
 with test_tabs
-
-// Copies the link to the order in hand, and returns all that follows its origin.
-fn share(tab: BrowserTab) -> Text {
-  tab.click("Share")
-  address = tab.value("Link")
-  tab.click("Copy the link")
-  expect tab.copied() == address and tab.is_visible("Copied.") and address.starts_with("http")
-  tab.click("Close")
-  "/#{address.cut_text("/#").1 else panic("the link has no fragment")}"
-}
 
 test "an order goes to a friend, and comes back with a shorter weave" {
   set_time_limit(120s)

@@ -6,7 +6,7 @@ import ./design {
 }
 import ./geometry { Width }
 import ./order { Lot }
-import ./shelf { Rejection, most_orders }
+import ./shelf { Rejection, SpoolRefusal, most_orders }
 import ./sieve { Finding, Sieve }
 import ./strand { Refusal }
 
@@ -82,6 +82,17 @@ pub fn explain_rejection(rejection: Rejection) -> Text {
     :cant_be_strung =>
       "Its weave breaks a rule of stringing, or needs more wire than its spool holds."
     :doesnt_fill => "Its weave doesn't fill its order."
+  }
+}
+
+pub fn explain_spool_refusal(refusal: SpoolRefusal) -> Text {
+  match refusal {
+    :order_is_gone => "This order has been changed or deleted in another tab."
+    :out_of_range => explain_flaw(:spool)
+    :shorter_than_wire(mm) =>
+      "The wire that's strung takes {mm} mm, so make the spool at least that, or unpick some first."
+    :shorter_than_best(mm) => "The best weave takes {mm} mm, so make the spool at least that."
+    :same_as_another => "You already have this order with that spool, so choose another length, or delete that one first."
   }
 }
 

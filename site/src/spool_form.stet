@@ -1,0 +1,42 @@
+// The dialog that changes the spool of the own order that's in hand.
+import calls
+import widgets/dialog
+import ./bench
+import ./design { longest_spool_mm, shortest_spool_mm }
+import ./order_form { whole }
+import ./shelf { SpoolRefusal }
+import ./wording
+
+data Typed { spool_mm: Text }
+
+pub view SpoolForm(on.close) {
+  var start_mm = bench.order.spool_mm
+
+  fn submit(typed: Typed) {
+    spool_mm = whole(typed.spool_mm) else fail refusal(:out_of_range)
+    bench.change_spool(spool_mm) catch reason { fail refusal(reason) }
+    on.close()
+  }
+
+  <dialog.Dialog class="spool-form" aria-label="Change spool" on.close={on.close()}>
+    <h2>"Change spool"</h2>
+    // allow(unchecked-edit): the shelf finds an order by its old spool too, so a stale form fails.
+    <form on.submit={submit(form)}>
+      <label>
+        "Spool in mm"
+        <input name="spool_mm" inputmode="numeric" autocomplete="off" value="{@start_mm}"/>
+      </label>
+      <small>
+        "From {shortest_spool_mm} to {longest_spool_mm} mm. The wire, the record and the best weave stay."
+      </small>
+      <footer>
+        <button type="button" on.click={on.close()}>"Cancel"</button>
+        <button class="primary">"Use this spool"</button>
+      </footer>
+    </form>
+  </dialog.Dialog>
+}
+
+fn refusal(reason: SpoolRefusal) -> calls.CallError {
+  calls.invalid(wording.explain_spool_refusal(reason), field: "spool_mm")
+}
