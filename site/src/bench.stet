@@ -1,7 +1,7 @@
 // The state of the workbench: which order and hoop are in hand, and how they're strung.
 import storage
 import extra/undo { History }
-import ./design { Design, order_of }
+import ./design { Design, longest_spool_mm, order_of }
 import ./hoop { length_mm }
 import ./job { Job }
 import ./logbook { Entry, Logbook }
@@ -13,6 +13,9 @@ import ./sieve { Sieve }
 import ./sound
 import ./stack { Stack }
 import ./strand { Refusal, Strand }
+
+// What was refused: a new stretch, or a step of Undo or Redo.
+pub type Refused = stretch(Refusal) | step(missing_mm: Int)
 
 // The weaves are kept only in these, so every tab shows the same ones.
 live saved = storage.slot("logbook", Logbook(), on.outside_change: hear_other_tab())
@@ -29,7 +32,7 @@ pub var orders_taken_up = 0
 
 // Why the last thing that the player tried didn't happen. It hides whatever else the status line
 // would say, so anything that has newer news for that line has to forget it.
-pub var refusal: Refusal? = none
+pub var refusal: Refused? = none
 
 pub var history = History<List<List<Int>>>.new()
 
@@ -129,7 +132,7 @@ pub fn tie(notch: Int) {
   if @strand.previous_notch() == notch { return unpick() }
   var next = copy @job
   next.tie(@level, notch) catch refusal {
-    @refusal = refusal
+    @refusal = :stretch(refusal)
     return
   }
 
@@ -154,12 +157,26 @@ fn step_to(next: Job) {
 
 pub fn undo() {
   var weaves = @job.weaves()
-  if @history.undo(edit weaves) { save(weaves) }
+  if not @history.undo(edit weaves) { return }
+  if not bring_back(weaves) { @history.redo(edit weaves) }
 }
 
 pub fn redo() {
   var weaves = @job.weaves()
-  if @history.redo(edit weaves) { save(weaves) }
+  if not @history.redo(edit weaves) { return }
+  if not bring_back(weaves) { @history.undo(edit weaves) }
+}
+
+// A step may be from before the spool was shortened. If it no longer fits, this returns false.
+fn bring_back(weaves: [List<Int>]) -> Bool {
+  needed_mm = Job.restore(Order { ..@order, spool_mm: longest_spool_mm }, weaves).used_mm()
+  if needed_mm > @order.spool_mm {
+    @refusal = :step(needed_mm - @order.spool_mm)
+    return false
+  }
+
+  save(weaves)
+  true
 }
 
 // This also picks up the sieve that changes, so that Undo never works out of sight.

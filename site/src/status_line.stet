@@ -13,7 +13,12 @@ live first_unsound = bench.findings.find_where(finding => finding != :sound)
 pub view StatusLine() {
   <div class="status-line" role="status">
     if bench.refusal is some(refusal) {
-      <p class="problem">{wording.explain(refusal)}</p>
+      <p class="problem">
+        match refusal {
+          :stretch(reason) => "{wording.explain(reason)}"
+          :step(missing_mm) => "{wording.explain_refused_step(missing_mm)}"
+        }
+      </p>
     } else if not shaker.is_over {
       <Progress/>
     } else if @first_unsound is some(level) {

@@ -50,6 +50,10 @@ pub fn explain(refusal: Refusal) -> Text {
   }
 }
 
+pub fn explain_refused_step(missing_mm: Int) -> Text {
+  "The spool is now {missing_mm} mm too short to bring that wire back."
+}
+
 pub fn explain_flaw(flaw: Flaw) -> Text {
   match flaw {
     :title => "The title must have 1 to {longest_title} characters."
