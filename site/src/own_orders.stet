@@ -30,7 +30,8 @@ pub view OwnOrders() {
               }
             >
               <span class="title">{order.title}</span>
-              if stars > 0 { <Stars count={stars}/> }
+              // A record earns no stars if the spool has since been made shorter than it.
+              if bench.entry_of(order).best_mm is not none { <Stars count={stars}/> }
             </button>
           </li>
         }
