@@ -1,3 +1,4 @@
+import json
 import test_tabs { BrowserTab, css, open_tab, role, wait }
 import ./helpers { buttons, full_shelf, three_sizes }
 import ./playing {
@@ -5,6 +6,7 @@ import ./playing {
   own_titles, pick_up, saves, shake_out, share, status, string_through, targets, title_in_hand,
   wire_count, wire_left, write_order,
 }
+import ./shelf { Shelf }
 
 with test_tabs
 
@@ -165,7 +167,7 @@ test "Cancel, Escape, a refusal and the same length leave the saves, the shake a
   tab.click("Cancel")
   expect refusal_of(tab, "199") == out_of_range
   change_spool(tab, 400)
-  expect saves(tab) == before and tab.is_visible("Skip")
+  expect saves(tab) == before and tab.is_visible("Skip") and tab.count(role(:alert)) == 0
   expect status(tab) == "The wire is 1 mm too short to reach that notch."
 }
 
@@ -258,4 +260,71 @@ test "Undo can't take wire off the lower sieve to bring the top one's back" {
   tab.click("Undo")
   expect status(tab) == "The spool is now 180 mm too short to bring that wire back."
   expect wire_count(tab) == 0 and wire_left(tab) == "104 mm"
+}
+
+test "another tab goes to order 1, even from its own form, and finds the new spool in the list" {
+  set_time_limit(120s)
+  first = open_buttons()
+  string_through(first, [1, 4])
+  second = open_tab("/")
+  second.click(each("Change spool", "Shake"))
+  change_spool(first, 450)
+  wait(1s)
+  expect title_in_hand(second) == "The baker's curtain" and second.count(role(:dialog)) == 0
+  expect second.is_visible("Shake") and title_in_hand(first) == "Buttons"
+  choose_own(second, 1)
+  expect spool(second) == "358 mm of wire left, out of 450"
+}
+
+type Missed = deletion | new_spool | more_wire
+
+test "a tab that slept changes a spool by what's saved now" {
+  set_time_limit(120s)
+  (missed, spool_mm) = (each(Missed.all), each(300, 340))
+  tab = open_buttons()
+  string_through(tab, [1, 3])
+  var shelf = json.decode<Shelf>(tab.stored(:local, "shelf") else "")
+  match missed {
+    :deletion => shelf.delete(buttons())
+    :new_spool => _ = shelf.change_spool(buttons(), 500)
+    :more_wire => shelf.save_weaves(buttons(), [[0, 2, 3, 7, 4]], seen: [[0, 2]])
+  }
+
+  tab.hide()
+  tab.store(:local, "shelf", json.encode(shelf), is_heard: false)
+  tab.show()
+  ask_for(tab, "{spool_mm}")
+  if missed != :more_wire {
+    expect title_in_hand(tab) == "The baker's curtain" and tab.count(role(:dialog)) == 0
+    expect tab.has_text(css("body"), "This order has been changed or deleted in another tab.")
+  } else if spool_mm == 300 {
+    expect complaints(tab).join(" ").starts_with("The wire that's strung takes 301 mm")
+  } else {
+    _ = shelf.change_spool(buttons(), 340)
+    expect spool(tab) == "39 mm of wire left, out of 340" and tab.count(role(:dialog)) == 0
+  }
+
+  expect tab.stored(:local, "shelf") == json.encode(shelf) and tab.is_disabled("Undo")
+}
+
+test "a shake that ends behind the form still counts, and leaves what was typed" {
+  set_time_limit(120s)
+  tab = open_buttons()
+  string_through(tab, [1, 3, 4, 8, 5])
+  tab.click("Shake")
+  tab.click("Change spool")
+  tab.type("Spool in mm", "340")
+  wait(30s)
+  tab.click("Use this spool")
+  expect stamp(tab) == "Filled with 301 mm" and targets(tab) == "20 mm left, 39 mm left"
+  expect tab.count(role(:alert)) == 0
+}
+
+test "a spool can still be changed when nothing can be saved" {
+  set_time_limit(120s)
+  tab = open_buttons()
+  string_through(tab, [1, 4])
+  tab.set_storage_full(true)
+  change_spool(tab, 450)
+  expect title_in_hand(tab) == "Buttons" and wire_left(tab) == "358 mm"
 }
