@@ -10,6 +10,7 @@ test "the help opens and closes, and its keys don't reach the hoop behind it" {
   tab.click("How to play")
   expect tab.count(role(:dialog)) == 1
   expect tab.has_text(role(:dialog), "Share gives you a link")
+  expect tab.has_text(role(:dialog), "Change spool gives an order more wire or less")
   tab.press("c")
   tab.click("Back to the bench")
   expect tab.count(role(:dialog)) == 0 and wire_count(tab) == 1

@@ -25,12 +25,16 @@ pub view Help(on.close) {
     </p>
     <h3>"Your own orders"</h3>
     <p>
-      "Press New order to choose the beads, the hoops and the spool. You can keep {most_orders}. An order can't be "
-      "edited, but the form starts from the one in hand if it's yours, and Delete removes it."
+      "Press New order to choose the beads, the hoops and the spool. You can keep {most_orders}. The form starts "
+      "from the order in hand if it's yours, and Delete removes it."
     </p>
     <p>
       "The first fill sets an order's best weave, and one with less wire replaces it. Hint and the stars go by "
       "that weave, so your stars can fall when someone beats it."
+    </p>
+    <p>
+      "Change spool gives an order more wire or less, so long as that's enough for what's strung and for the best "
+      "weave. The stars then go by the new spool. Nothing else about an order can be edited."
     </p>
     <p>
       "Once there's a best weave, Share gives you a link to send. It adds the order to your friend's, unstrung. "

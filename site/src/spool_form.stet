@@ -18,17 +18,17 @@ pub view SpoolForm(on.close) {
     on.close()
   }
 
-  <dialog.Dialog class="spool-form" aria-label="Change spool" on.close={on.close()}>
+  <dialog.Dialog class="spool-form dark" aria-label="Change spool" on.close={on.close()}>
     <h2>"Change spool"</h2>
+    <p>
+      "Choose {shortest_spool_mm} to {longest_spool_mm} mm. The order keeps its wire, its record and its best weave."
+    </p>
     // allow(unchecked-edit): the shelf finds an order by its old spool too, so a stale form fails.
     <form on.submit={submit(form)}>
       <label>
         "Spool in mm"
         <input name="spool_mm" inputmode="numeric" autocomplete="off" value="{@start_mm}"/>
       </label>
-      <small>
-        "From {shortest_spool_mm} to {longest_spool_mm} mm. The wire, the record and the best weave stay."
-      </small>
       <footer>
         <button type="button" on.click={on.close()}>"Cancel"</button>
         <button class="primary">"Use this spool"</button>

@@ -328,3 +328,30 @@ test "a spool can still be changed when nothing can be saved" {
   change_spool(tab, 450)
   expect title_in_hand(tab) == "Buttons" and wire_left(tab) == "358 mm"
 }
+
+test "a spool can be changed by keyboard, which presses no tools and keeps its place" {
+  set_time_limit(120s)
+  tab = open_buttons()
+  string_through(tab, [1, 4])
+  tab.press_in("Change spool", "enter")
+  expect tab.is_focused("Spool in mm")
+  for key in ["end", "backspace", "backspace", "c", "backspace", "5", "0", "enter"] {
+    tab.press(key)
+  }
+
+  expect spool(tab) == "358 mm of wire left, out of 450" and tab.is_focused("Change spool")
+  for key in ["enter", "escape"] { tab.press(key) }
+  expect tab.count(role(:dialog)) == 0 and tab.is_focused("Change spool")
+}
+
+test "the three buttons and the form fit a phone" {
+  set_time_limit(120s)
+  tab = open_buttons()
+  tab.resize(340, 700)
+  expect tab.bounding_box("Change spool").y == tab.bounding_box("Delete").y
+  expect not tab.overflows_horizontally(css(".ticket"))
+  ask_for(tab, "199")
+  form = tab.bounding_box(css("dialog"))
+  expect form.x >= 0.0 and form.x + form.width <= 340.0 and form.y + form.height <= 700.0
+  expect not tab.overflows_horizontally(css("dialog"))
+}
