@@ -102,10 +102,10 @@ hoop doesn't cure any of them. The form names the nearest sizes that the order's
   steered toward a hole as the shake goes on. The others find a leak only by luck.
 - **Whenever a shake ends, the line under the hoop says whether the order is filled,** whether the
   shake played out, was skipped, or ended at once for someone who asks for less motion. Changing the
-  wire or the order calls a shake off, and puts the beads back in the tray with no result.
+  wire, the spool or the order calls a shake off, and puts the beads back in the tray with no result.
 - **A refused stretch says why at once,** even during a shake or after one, and leaves the wire, the
-  beads and the tally alone. The reason goes when a shake starts or ends, or when the wire, the sieve
-  in hand or the order changes.
+  beads and the tally alone. The reason goes when a shake starts or ends, or when the wire, the spool,
+  the sieve in hand or the order changes.
 - **Tabs share their work.** If a tab slept while another changed its order's wire, its first move
   isn't made, and shows the newer wire instead. Undo lasts until the page is reloaded, another order
   is opened in this tab, or another tab changes this order's wire.
@@ -132,6 +132,7 @@ circles' centers, except where a row says "true circle". No proof says what a vi
 | An own order's best weave fills it, and never gets longer | A best weave can be strung whole from its spool, and leaves each sieve no room for its own size and room for the next. A fill or a link replaces it just when there was none or the new one uses less wire. While the order is kept, nothing removes or lengthens it. (shelf, survey) | That Hint, the stars and Share go by it, and what the line under the hoop says. A save that's changed by hand can hold a longer weave, so long as that fills the order |
 | No link fills an order, or changes a wire or a record | Taking in a link's order and weave changes no own order's wire or record. It succeeds just when the weave fills the order and there's room for it, and otherwise changes nothing. Only a delivery that fills an own order sets its record. (shelf) | Writing and reading the link, that the page does no more with one than that and opening its order, and so that the ten are untouched |
 | A player keeps 20 orders | There are never more, and none is there twice. A new one is refused just when there are 20. One that's written goes last, with no wire, record or best weave. Deleting one takes all three, and leaves the rest as they were. A save or a delivery doesn't bring it back. (shelf) | The list, that Delete asks first, and that every tab goes to order 1 |
+| Changing a spool changes nothing else | It succeeds just when the order is there, the length is 200 to 3000 mm and holds both the wire and the best weave, and no other order is the same. Every own order then keeps its place, wire, record and best weave, so none is filled. The wire that was on the hoops can be strung whole from the new spool, and the best weave still fills the order. A refusal, or the same length, leaves the own orders as they were. (shelf, design, job) | Reading the field, which reason is given, Cancel and Escape, that a refusal leaves the logbook alone too, that the order stays in hand, the shake, Undo and Redo, and other tabs |
 
 Two things are checked at run time, on every call: that the sieves which the bench has measured have
 the job's own wires (`Stack.new`), and that a changed strand is on the hoop that it replaces

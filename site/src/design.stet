@@ -128,6 +128,7 @@ pub fn with_spool(design: Design, spool_mm: Int) -> Design? {
 pub fn order_of(design: Design, best_weaves: [List<Int>] = []) -> Order {
   require best_weaves.is_empty() or best_weaves.size == design.hoops.size
   claim result.spool_mm == design.spool_mm and result.best_weaves == best_weaves
+  claim result.hoops == design.hoops.map(notches => Hoop.evenly_notched(notches))
   claim result.lots.size == design.beads.size
   claim every lot, beads in design.beads {
     result.lots[lot].width == beads.mm * 10 and result.lots[lot].count == beads.count

@@ -83,6 +83,14 @@ pub proof fn a_saved_job_comes_back_whole(job: Job) {
   }
 }
 
+// It comes back just as whole from any other spool that holds its wire.
+pub proof fn a_job_moves_to_another_spool(job: Job, order: Order) {
+  require order.hoops == job.order.hoops and job.used_mm() <= order.spool_mm
+  claim Job.restore(order, job.weaves()).strands == job.strands
+
+  a_saved_job_comes_back_whole(Job { order, strands: job.strands })
+}
+
 pub fn Job.weaves(self) -> List<List<Int>> { @strands.map(strand => strand.notches) }
 pub fn Job.used_mm(self) -> Int { total_mm(@strands) }
 pub fn Job.left_mm(self) -> Int { @order.spool_mm - @used_mm() }

@@ -2,7 +2,7 @@
 // from the logbook, so nothing here can touch the ten.
 import json { Json }
 import ./design { Design, Draft, order_of, with_spool }
-import ./job { Job }
+import ./job { Job, a_job_moves_to_another_spool }
 import ./logbook { Entry }
 import ./order { Order }
 import ./stack { sorts_its_batch }
@@ -199,23 +199,76 @@ pub fn Shelf.change_spool(edit self, design: Design, spool_mm: Int) -> Design {
       and @card(result) == before.card(design)
   }
 
+  // No wire comes off a hoop for want of spool.
+  spec weaves = before.entry(design).weaves
+  claim if succeeds {
+    strung(result, strung(design, weaves).weaves()).strands == strung(design, weaves).strands
+  }
+
   if not @has(design) { fail SpoolRefusal.order_is_gone }
   changed = with_spool(design, spool_mm) else fail SpoolRefusal.out_of_range
   if changed == design { return changed }
 
   // The refusal names the longer of the two, since the spool has to hold both.
   (wire_mm, best_mm) = (@wire_mm(design), @best_mm(design) else 0)
-  if spool_mm < best_mm and wire_mm <= best_mm { fail SpoolRefusal.shorter_than_best(best_mm) }
-  if spool_mm < wire_mm { fail SpoolRefusal.shorter_than_wire(wire_mm) }
+  if spool_mm < wire_mm and best_mm < wire_mm { fail SpoolRefusal.shorter_than_wire(wire_mm) }
+  best = @card(design).best_weaves
+  is_still_filled = best.is_empty() or fills(changed, best)
+  proof a_weave_outlasts_its_spool(design, changed, best)
+  proof a_weave_takes_the_same_wire(design, changed, best)
+  if not is_still_filled { fail SpoolRefusal.shorter_than_best(best_mm) }
   if @has(changed) { fail SpoolRefusal.same_as_another }
 
-  var cards = Map<Design, Card>()
-  for other, card in @cards {
-    cards[if other == design { changed } else { other }] = card
+  proof a_weave_outlasts_its_spool(design, changed, weaves)
+  @cards = refiled(@cards, design, changed)
+  changed
+}
+
+// Any spool that holds a weave strings it the same, and so it fills the order as it did.
+proof fn a_weave_outlasts_its_spool(design: Design, changed: Design, weaves: [List<Int>]) {
+  require changed.beads == design.beads and changed.hoops == design.hoops
+
+  spec job = strung(design, weaves)
+  claim if job.used_mm() <= changed.spool_mm {
+    strung(changed, job.weaves()).strands == job.strands
+      and (not fills(design, weaves) or fills(changed, weaves))
   }
 
-  @cards = cards
-  changed
+  if job.used_mm() <= changed.spool_mm { a_job_moves_to_another_spool(job, order_of(changed)) }
+}
+
+// So a spool that strings a weave whole can't be shorter than that weave was.
+proof fn a_weave_takes_the_same_wire(design: Design, changed: Design, weaves: [List<Int>]) {
+  require changed.hoops == design.hoops
+
+  spec job = strung(design, weaves)
+  spec moved = strung(changed, weaves)
+  claim if job.weaves() == moved.weaves() { job.strands == moved.strands }
+}
+
+// The same cards in the same order, with one of them under a new design.
+fn refiled(cards: Map<Design, Card>, from: Design, to: Design) -> Map<Design, Card> {
+  proved require cards.has(from) and not cards.has(to)
+  claim result.values() == cards.values()
+  claim result.keys() == cards.keys().map(design => if design == from { to } else { design })
+  claim result.get(to) == cards.get(from) and not result.has(from)
+  claim every other: Design {
+    other == from or other == to or result.get(other) == cards.get(other)
+  }
+
+  var moved = Map<Design, Card>()
+  for at in 0..cards.size {
+    invariant moved.size == at
+    invariant every i in 0..at {
+      moved.key_at(i) == (if cards.key_at(i) == from { to } else { cards.key_at(i) })
+        and moved.value_at(i) == cards.value_at(i)
+    }
+
+    design = cards.key_at(at)
+    moved[if design == from { to } else { design }] = cards.value_at(at)
+  }
+
+  moved
 }
 
 pub fn Shelf.delete(edit self, design: Design) {
