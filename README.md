@@ -114,34 +114,38 @@ hoop doesn't cure any of them. The form names the nearest sizes that the order's
 
 ## The rules, and what's proved
 
-The proofs are about calls that return, and about wires whose ends are on the grid. So are their
-circles' centers, except where a row says "true circle". No proof says what a view draws.
+These gaps apply to every row below.
+
+- **No proof says what the page draws,** or that a step finishes, unless its row says so.
+- **Wires' ends and circles' centers are on the grid.** Only a "true circle" can be anywhere.
+- **The proofs about saved work cover one change at a time.** That the page stores each change, and
+  never swaps in other work, is only tested. A record that's read back is taken on trust.
+- **Two tabs that save at the same moment are neither proved nor tested.** One tab's change can then
+  be lost, even a new order, a record or a best weave. That's an open bug, in REVIEWS.md.
 
 | Rule | Proved | Only tested |
 |-|-|-|
 | A bead passes a hole only if its circle fits inside it | A bead goes down a level just when its circle fits at the place that's tried. A circle that fits has no wire inside it, and doesn't cross the rim. No bead is ever below a sieve that has no room for it. (batch, geometry) | That the animation shows a bead at its true size, falling at that same place, and that a shake ends and gets all the small beads through |
 | The page finds the largest circle in each hole | Every circle that's listed fits, in its own hole. No circle of 1 mm or more fits anywhere unless its hole is listed with one that's at least as wide. The search ends. No true circle is 0.115 mm wider than its hole's listed one, of which 0.1 mm is the rounding down. (survey, patch, true_circle) | That the circles, colors and flags are drawn from its answer |
 | A sieve is judged on all its holes | It's called leaky just when there's somewhere that a kept bead fits, and each such hole is counted once. It's called sound just when there isn't, and the next size fits somewhere. It's always called leaky if a true circle 0.015 mm wider than the bead fits. (sieve, true_circle) | That in the ten orders and in any own order, neither that last 0.015 mm nor the rounding of the notches changes any verdict. The test goes through every hole that's so close |
-| A lucky shake can't fill an order | A new logbook has no records, and a delivery is the only change to one that touches them. It fills the order just when every hoop's wire leaves no room for its own size and room for the next, and it keeps the least wire. No shake of such a stack takes a bead below its own level. (logbook, stack, shake) | That the page delivers when a shake ends and not before, and that the line under the hoop agrees. A record that's read from the browser is taken on trust, and no claim stops the page from replacing the whole logbook |
-| Beads held and fallen add up to the batch, size by size | No bead is lost, gained or changed in size, and each size's tally adds up to its count. A shake starts with its order's beads on its stack's top sieve, keeps those beads and sieves throughout, and moves no bead up. (batch, shake) | That the shake on show is of the stack on the bench, which is a `tested claim`, and that the table and both pictures show its tally |
+| A lucky shake can't fill an order | A new player has no records, and only handing in an order's sieves sets one. That fills the order just when every sieve is sound, and the record is the least wire that has filled it. No shake of sound sieves drops a bead through the one that should keep it. (logbook, shelf, stack, shake) | That the page hands in the sieves when a shake ends and not before, and that the line under the hoop agrees |
+| Beads held and fallen add up to the batch, size by size | No bead is lost, gained or changed in size, and each size's tally adds up to its count. A shake starts with its order's beads on its stack's top sieve, keeps those beads and sieves throughout, and moves no bead up. (batch, shake) | That the shake on show is of the sieves on the bench, and that the table and both pictures show its tally |
 | The wire is limited | Each stretch costs its length to the nearest millimeter. The wire that's used counts every stretch on every hoop, and is never more than the spool holds. Unpicking, or changing ends, needs no more wire. (hoop, strand, job) | Where the notches are, and when the page says that the wire can go no further |
 | A stretch is refused only for a reason | No stretch is ever strung twice. A tie succeeds just when the notch is there, the stretch is new and the wire reaches, and then adds just that stretch. Otherwise it changes nothing, and gives the right reason and shortfall. (strand, job) | The words for each reason, and when they come and go |
-| Work that's saved comes back | A job that's restored from its own weaves is the same job. Any other weave is followed from its start, and stops short only at a notch that the restored job would refuse. A save replaces an order's weaves just when they're the ones that its caller says it saw, and leaves the other orders alone. No other change to a logbook touches a weave. (job, logbook) | The JSON and the browser's storage, a second tab, that the page passes the weaves that it saw, and Undo |
-| Spare wire earns stars | Three go to as little wire as the best weave takes, two to anything up to halfway from there to the whole spool, and one to the rest of the spool. (rating) | That each order's best weave fills it, and the stars that are drawn |
-| An own order keeps to the limits | The check that the form and a link share accepts an order just when it's within the limits above and has none of the six pairs. No other order can be saved. (design) | That those six pairs are misjudged and no others are, the nearest sizes, reading the form's fields, the words of a refusal, and that the hoops get the notches that were asked for |
+| Work that's saved comes back | Stringing the saved notches again gives the same wire. A saved weave that breaks a rule is strung up to the first notch that would be refused. A move is saved just when the saved wire is still what the tab says it last saw, and it leaves the other orders alone. Nothing else changes a saved wire, except deleting its order. (job, logbook, shelf) | Writing and reading the browser's storage, a second tab, that a tab says truly what it last saw, and Undo |
+| Spare wire earns stars | Three go to as little wire as the best weave takes, two to anything up to halfway from there to the whole spool, and one to the rest of the spool. A record that's longer than the spool gets none. (rating) | That the ten's best weaves fill them, and the stars that are drawn |
+| An own order keeps to the limits | The check that the form and a link share accepts an order just when it's within the limits above and has no hoop and size on the code's list of refused pairs. No other order can be saved. (design) | That the list has just the six pairs above, that those are misjudged and no others are, the nearest sizes, reading the form's fields, the words of a refusal, and that the hoops get the notches that were asked for |
 | An own order's best weave fills it, and never gets longer | A best weave can be strung whole from its spool, and leaves each sieve no room for its own size and room for the next. A fill or a link replaces it just when there was none or the new one uses less wire. While the order is kept, nothing removes or lengthens it. (shelf, survey) | That Hint, the stars and Share go by it, and what the line under the hoop says. A save that's changed by hand can hold a longer weave, so long as that fills the order |
-| No link fills an order, or changes a wire or a record | Taking in a link's order and weave changes no own order's wire or record. It succeeds just when the weave fills the order and there's room for it, and otherwise changes nothing. Only a delivery that fills an own order sets its record. (shelf) | Writing and reading the link, that the page does no more with one than that and opening its order, and so that the ten are untouched |
-| A player keeps 20 orders | There are never more, and none is there twice. A new one is refused just when there are 20. One that's written goes last, with no wire, record or best weave. Deleting one takes all three, and leaves the rest as they were. A save or a delivery doesn't bring it back. (shelf) | The list, that Delete asks first, and that every tab goes to order 1 |
-| Changing a spool changes nothing else | It succeeds just when the order is there, the length is 200 to 3000 mm and holds both the wire and the best weave, and no other order is the same. Every own order then keeps its place, wire, record and best weave, so none is filled. The wire that was on the hoops can be strung whole from the new spool, and the best weave still fills the order. A refusal, or the same length, leaves the own orders as they were. (shelf, design, job) | Reading the field, which reason is given, Cancel and Escape, that a refusal leaves the logbook alone too, that the order stays in hand, the shake, Undo and Redo, and other tabs |
+| No link fills an order, or changes a wire or a record | Taking in a link's order and weave changes no own order's wire or record. It succeeds just when the weave fills the order and the player has that order or room for another. Otherwise it changes nothing. (shelf) | Writing and reading the link. That the page only takes it in and opens its order, and so leaves the ten alone |
+| A player keeps 20 orders | There are never more, and none is there twice. A new one is refused just when there are 20. One that's written goes last, with no wire, record or best weave. Deleting one takes all three, and leaves the rest as they were. A move or a fill doesn't bring it back. (shelf) | The list, that Delete asks first, and that every tab goes to order 1 |
+| Changing a spool keeps the wire, the record and the best weave | It succeeds just when the order is there, the length is 200 to 3000 mm and holds both the best weave and the wire as it's measured, and no other order would be the same. Every own order keeps its place, wire, record and best weave, so the change fills none. The wire that was on the hoops can be strung whole from the new spool, and the best weave still fills the order. A refusal, or the same length, leaves the own orders as they were. (shelf, design, job) | That the wire isn't measured too long, which would refuse a spool that holds it. Reading the field, the reason and length that a refusal gives, Cancel and Escape, that a refusal leaves the rest of what's saved alone, that the order stays in hand, the shake, Undo and Redo, and other tabs |
 
-Two things are checked at run time, on every call: that the sieves which the bench has measured have
-the job's own wires (`Stack.new`), and that a changed strand is on the hoop that it replaces
-(`Job.restring`).
+Two things are checked on every call, and not proved: that the sieves being judged have the wire
+that's strung (`Stack.new`), and that a changed wire stays on its own hoop (`Job.restring`).
 
 An own order's limits and best weave are also checked whenever its save is read. So a change to the
 geometry or to the rules of stringing could make people's own orders unreadable, and `stet check`
-stops one until it's been accepted. The claims about a best weave assume that the search for room
-ends, which is only tested.
+stops one until it's been accepted. That checking a best weave always finishes is only tested.
 
 Everything else is only tested, including the mouse, touch and keys. The survey is also compared with
 a plain ruler on generated weaves, and generated sessions check that every shake gives its result and
