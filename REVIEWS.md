@@ -62,3 +62,67 @@ README.md allows each of these, and each was seen.
   spool to 340, and open a link for the 400 mm one. That adds a second Buttons, as the ticket asks.
   Changing that one to 340 is refused with "choose another length, or delete that one first", and
   deleting it would lose the player's record. The list doesn't show which spool each has.
+
+## 2027-01-09, second review, at 29a76fd
+
+The code is the same as above, so that review's bugs and questions are still open. This one looked at
+the ten orders, what's drawn, touch, short windows and speed.
+
+**Tried,** on the built site in Chromium. Phones and fingers were emulated.
+
+- 1,483 random weaves on the ten, whose 14,243 drawn circles were checked against a model with exact
+  geometry. Their widths, colors and flags, the leak counts and the wire left all agreed, and so did
+  the verdicts and tallies of 120 shakes.
+- All ten played through by touch at four phone sizes. Pinches, drags that leave the hoop or are
+  canceled, turning the phone in mid-drag, and a second mouse button.
+- 20 stacked own orders with 3000 mm spools and dense weaves. A reload or a move took about 0.1 s,
+  and under 1 s with the processor slowed six times.
+- Mending a refused form by another field, held keys, Caps Lock, a Russian keyboard, links with a
+  query, Back after Delete, and storage that's blocked or cleared.
+
+### Bugs, worst first
+
+**1. Pinching to zoom on the hoop can string or unpick wire, and call off a shake.** It happens when
+the first finger lands near a notch, and whether the second lands with it or 20 ms later. Undo takes
+the change back, until the page is reloaded or another order is opened.
+
+- **Input:** on a phone of 390 × 664, string order 1 by 1, 3, 5, 1, 4, and press Shake. While it runs,
+  put one finger on notch 2 and another in the middle of the hoop, and spread them.
+- **Right answer:** the page zooms, 119 mm is still left, and the shake fills the order. The hoop
+  allows a pinch on purpose, and hand.tests says that "a second finger or a canceled touch strings
+  nothing".
+- **What it did:** it zoomed, and also saved the wire as 1, 3, 5, 1, 4, 2, with 32 mm left. The shake
+  was called off, and the order wasn't filled. With the finger on notch 1, it unpicked the last
+  stretch instead, and the sieve leaked.
+
+**2. On a phone held sideways, Shake and the tools stay off the screen until the very foot of the
+page.** The hoop stays pinned while the page scrolls, so there seems to be nothing under it. For a
+stack, the line under the hoop is hidden too.
+
+- **Input:** on a phone of 844 × 390, open order 7. Scroll until the hoop is in view, string
+  1, 3, 5, 1, and try notch 3. Then scroll down for Undo or Shake.
+- **Right answer:** the reason for the refusal and the tools come into view with a short scroll, as
+  they do at 667 × 331. README.md says that a refused stretch says why at once.
+- **What it did:** of the page's 910 px of scroll, the reason came into view at 816 and Shake at 873,
+  which took four swipes. By then the sieves' tabs and the wire that's left had gone off the top.
+  With 20 own orders, it took seven swipes. Order 1 hides its tools in the same way. For order 7, so
+  do a phone of 915 × 412, and a window of 911 × 433, which is a small laptop's at 150% zoom.
+
+**3. A double tap on "Next order" can string wire on the order that it opens.** This is like the first
+review's bug 2, but needs no dialog. Undo takes it back.
+
+- **Input:** on a phone of 390 × 664, string 1, 3, 6 on order 7's top sieve. Fill order 6 by
+  8, 1, 4, 7, 2, 5, 9, 1, 6, 7, and double-tap "Next order".
+- **Right answer:** order 7 opens as it was left, with 1117 mm of wire.
+- **What it did:** it saved the top sieve as 1, 3, 6, 5, with 1079 mm left. A bare order 7 was anchored
+  at notch 5. It strung the same stretch at 412 × 800, and none at 375 × 667.
+
+### For the owner to decide
+
+- **"Copied." can stand under a link that wasn't copied.** Open a link to Buttons whose weave is
+  1, 3, 4, 8, 5. String 1, 4, 8, 5, start a shake, and press Share and "Copy the link" before it ends.
+  The dialog then changes to the 284 mm link and still says "Copied.", while the clipboard has the
+  301 mm one. Should the notice go when the link changes?
+- **A link that's refused only because there are 20 orders leaves the address,** as README.md says.
+  The page says to delete one first, but the player then has to find the link again, and isn't told
+  so. Should the page keep that link, or say to open it again?
