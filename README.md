@@ -13,7 +13,7 @@ It's written in Stet, whose pages are experimental, and it has only been tried i
 
     stet run --watch                  # serves it at http://127.0.0.1:8080 (needs Node 22.15)
     stet prove --thorough             # checks the proofs
-    stet test --thorough --scripts    # runs the tests (needs Chromium)
+    stet test --thorough --scripts    # runs the tests (needs Chromium and Node)
     stet release                      # writes the site to site/dist
 
 ## Orders of your own
@@ -68,9 +68,25 @@ hoop doesn't cure any of them. The form names the nearest sizes that the order's
   a `#` is taken for a link, and leaves the address whether it's accepted or refused. It's refused if
   it can't be read, if the form would refuse its order, or if its weave can't be strung whole or
   doesn't fill the order. That holds even if the player has the order already.
-- **Own orders are saved apart from the ten,** under `shelf`, and their limits and best weaves are
-  checked whenever that's read. If it's damaged, they start afresh as the ten would, the old text is
-  kept under `shelf.unread`, and the ten are untouched.
+
+## Saving, and several tabs
+
+Work on one order never costs another order, or its wire, record or best weave.
+
+- **Each order is saved by itself,** under `logbook/` for the ten and `shelf/` for own orders. An own
+  order's limits and best weave are checked whenever it's read.
+- **If two tabs change the same order at once, the later save wins, whole.** "At once" is before the
+  first tab's save has reached the second, which can take a few tenths of a second. The earlier
+  change is then lost with no warning, even if it was a record, a best weave, a spool or a deletion.
+  That's the one limit on the rules about best weaves, links and spools above.
+- **If two tabs take the twentieth place at once, both orders are kept.** The list is then longer than
+  20, by one for each extra tab, and no order can be added until it's under 20 again.
+- **If two tabs make two orders the same at once,** by a change of spool, only the older is listed.
+  The other comes back as it was when that one is deleted or gets another spool.
+- **A reload keeps the order that its tab last opened.** A tab that hasn't opened one starts with the
+  last that was opened in any.
+- **What earlier versions saved,** under `logbook` and `shelf`, is read and never written. It stands
+  for each order until that order is next saved, so a deleted one's old text stays there unseen.
 
 ## What the owner has decided
 
@@ -78,8 +94,9 @@ hoop doesn't cure any of them. The form names the nearest sizes that the order's
   Someone who clears a hoop, and then opens another order or reloads, can't get that weave back.
 - **A record isn't checked when it's read.** It's taken on trust, even if it's more than the spool
   holds, or came from a sieve that would now be called leaky.
-- **A damaged save isn't reported.** If any part can't be read, all ten orders start afresh with no
-  message, and the old text is kept under `logbook.unread`.
+- **A damaged save starts afresh with no message,** so an own order that can't be read is gone. If
+  it's saved over, its text is kept under `logbook.unread/` or `shelf.unread/`. An earlier version's
+  save holds all the ten, or all the own orders, and they start afresh together.
 - **Work needn't outlast a browser that's killed,** which can lose a minute of moves.
 - **A stack's third size may be held by a hole that has under 0.003 mm to spare.** That changes no
   color and no verdict.
@@ -120,8 +137,6 @@ These gaps apply to every row below.
 - **Wires' ends and circles' centers are on the grid.** Only a "true circle" can be anywhere.
 - **The proofs about saved work cover one change at a time.** That the page stores each change, and
   never swaps in other work, is only tested. A record that's read back is taken on trust.
-- **Two tabs that save at the same moment are neither proved nor tested.** One tab's change can then
-  be lost, even a new order, a record or a best weave. That's an open bug, in REVIEWS.md.
 
 | Rule | Proved | Only tested |
 |-|-|-|
@@ -134,10 +149,11 @@ These gaps apply to every row below.
 | A stretch is refused only for a reason | No stretch is ever strung twice. A tie succeeds just when the notch is there, the stretch is new and the wire reaches, and then adds just that stretch. Otherwise it changes nothing, and gives the right reason and shortfall. (strand, job) | The words for each reason, and when they come and go |
 | Work that's saved comes back | Stringing the saved notches again gives the same wire. A saved weave that breaks a rule is strung up to the first notch that would be refused. A move is saved just when the saved wire is still what the tab says it last saw, and it leaves the other orders alone. Nothing else changes a saved wire, except deleting its order. (job, logbook, shelf) | Writing and reading the browser's storage, a second tab, that a tab says truly what it last saw, and Undo |
 | Spare wire earns stars | Three go to as little wire as the best weave takes, two to anything up to halfway from there to the whole spool, and one to the rest of the spool. A record that's longer than the spool gets none. (rating) | That the ten's best weaves fill them, and the stars that are drawn |
+| Work on one order never costs another | The key that's chosen for an own order never holds a different one, as far as this tab has heard. Each own order that's read is on the shelf with its own wire, record and best weave, unless an earlier one is the same order. Each of the ten has its own save if there is one, and otherwise the earlier version's. (cabinet, shelf, logbook) | That a change writes just that key, with the right contents, and that tabs which save together choose different keys. The places in the list, and reading an earlier version's own orders. Every kind of save is merged with another tab's, and test/two_tabs.mjs races real tabs |
 | An own order keeps to the limits | The check that the form and a link share accepts an order just when it's within the limits above and has no hoop and size on the code's list of refused pairs. No other order can be saved. (design) | That the list has just the six pairs above, that those are misjudged and no others are, the nearest sizes, reading the form's fields, the words of a refusal, and that the hoops get the notches that were asked for |
 | An own order's best weave fills it, and never gets longer | A best weave can be strung whole from its spool, and leaves each sieve no room for its own size and room for the next. A fill or a link replaces it just when there was none or the new one uses less wire. While the order is kept, nothing removes or lengthens it. (shelf, survey) | That Hint, the stars and Share go by it, and what the line under the hoop says. A save that's changed by hand can hold a longer weave, so long as that fills the order |
 | No link fills an order, or changes a wire or a record | Taking in a link's order and weave changes no own order's wire or record. It succeeds just when the weave fills the order and the player has that order or room for another. Otherwise it changes nothing. (shelf) | Writing and reading the link. That the page only takes it in and opens its order, and so leaves the ten alone |
-| A player keeps 20 orders | There are never more, and none is there twice. A new one is refused just when there are 20. One that's written goes last, with no wire, record or best weave. Deleting one takes all three, and leaves the rest as they were. A move or a fill doesn't bring it back. (shelf) | The list, that Delete asks first, and that every tab goes to order 1 |
+| A player keeps 20 orders | No one change takes the list over 20, or lengthens it if it's over already, and none is there twice. A new one is refused just when there are 20 or more. One that's written goes last, with no wire, record or best weave. Deleting one takes all three, and leaves the rest as they were. A move or a fill doesn't bring it back. (shelf) | The list, that Delete asks first, and that every tab goes to order 1 |
 | Changing a spool keeps the wire, the record and the best weave | It succeeds just when the order is there, the length is 200 to 3000 mm and holds both the best weave and the wire as it's measured, and no other order would be the same. Every own order keeps its place, wire, record and best weave, so the change fills none. The wire that was on the hoops can be strung whole from the new spool, and the best weave still fills the order. A refusal, or the same length, leaves the own orders as they were. (shelf, design, job) | That the wire isn't measured too long, which would refuse a spool that holds it. Reading the field, the reason and length that a refusal gives, Cancel and Escape, that a refusal leaves the rest of what's saved alone, that the order stays in hand, the shake, Undo and Redo, and other tabs |
 
 Two things are checked on every call, and not proved: that the sieves being judged have the wire
@@ -153,17 +169,19 @@ every refusal its reason. No test listens to the sounds.
 
 ## The code
 
-It's all in site/src, with each file's tests and styles beside it.
+It's all in site/src, with each file's tests and styles beside it. test/ drives the built site.
 
 - **Rules,** which have no vars or views: geometry, patch, survey and sieve measure and judge the
   holes, and true_circle bounds their error, with lemmas in inequalities. hoop, strand and job string
   the wire, and stack pairs a job with its sieves. batch keeps track of the beads. order, order_book,
   rating and logbook are the game round them. design has the limits on an own order, shelf keeps
-  those orders, and link writes and reads what's shared.
+  those orders, cabinet lays them out for saving, and link writes and reads what's shared.
 - **Motion and shapes:** vector, outline, body and shake. No rule depends on their floats.
-- **State:** bench, hand, shaker and link_opener.
+- **State:** bench, hand, shaker and link_opener. saves has the work that's saved, and folder its keys.
 - **Views:** app, and the rest.
 
 The page uses Stet's look, icons, tabs, dialog, tooltips, shortcuts, list_keys, undo and data_table.
 It leaves out toasts, since a message about the wire belongs beside the hoop and has to stay until
 the next move or shake. A refused link gets a dialog, so that it isn't missed as the page opens.
+It leaves out `storage.records`, which is read a moment late, so a tab that slept couldn't catch up
+before its move.

@@ -1,14 +1,13 @@
 // The state of the workbench: which order and hoop are in hand, and how they're strung.
-import storage
 import extra/undo { History }
 import ./design { Design, longest_spool_mm, order_of }
 import ./hoop { length_mm }
 import ./job { Job }
-import ./logbook { Entry, Logbook }
+import ./logbook { Entry }
 import ./order { Order }
 import ./order_book { orders }
 import ./rating
-import ./shelf { Shelf }
+import ./saves { saved_work }
 import ./sieve { Sieve }
 import ./sound
 import ./stack { Stack }
@@ -17,13 +16,12 @@ import ./strand { Refusal, Strand }
 // What was refused: a new stretch, or a step of Undo or Redo.
 pub type Refused = stretch(Refusal) | step(missing_mm: Int)
 
-// The weaves are kept only in these, so every tab shows the same ones.
-live saved = storage.slot("logbook", Logbook(), on.outside_change: hear_other_tab())
-live shelf = storage.slot("shelf", Shelf(), on.outside_change: hear_other_tab())
+// The weaves are kept only in this, so every tab shows the same ones.
+live saved = saved_work(on.outside_change: hear_other_tab())
 
-pub live own_orders = @shelf.value.orders()
+pub live own_orders = @saved.shelf.orders()
 
-var order_id = order_with(@saved.value.last_opened).id
+var order_id = order_with(@saved.last_opened()).id
 pub var level = 0
 
 // Goes up whenever another order is taken in hand. The id can't tell that, since an own order's
@@ -75,14 +73,13 @@ fn order_with(id: Str) -> Order {
 }
 
 pub fn entry_of(order: Order) -> Entry {
-  design = order.design else return @saved.value.entry(order.id)
-  @shelf.value.entry(design)
+  design = order.design else return @saved.logbook.entry(order.id)
+  @saved.shelf.entry(design)
 }
 
 pub fn open_order(id: Str) {
-  if id == @order_id { return }
-  take_up(id)
-  @saved.change(it => it.open(id))
+  if id != @order_id { take_up(id) }
+  @saved.open(id)
 }
 
 fn take_up(id: Str) {
@@ -94,13 +91,13 @@ fn take_up(id: Str) {
 
 // Opens this order of the player's own, after adding it if it's new.
 pub fn write_order(design: Design) {
-  @shelf.change(it => it.add(design))
+  @saved.change_shelf(design, it => it.add(design))
   open_order(order_of(design).id)
 }
 
 // The same for an order that comes in a link, with a weave that may be better than the player's.
 pub fn receive_order(design: Design, weaves: [List<Int>]) {
-  @shelf.change(it => it.receive(design, weaves))
+  @saved.change_shelf(design, it => it.receive(design, weaves))
   open_order(order_of(design).id)
 }
 
@@ -108,15 +105,15 @@ pub fn receive_order(design: Design, weaves: [List<Int>]) {
 pub fn change_spool(spool_mm: Int) {
   design = @order.design else panic("only an own order's spool can be changed")
   if spool_mm == design.spool_mm { return }
-  id = order_of(@shelf.change(it => it.change_spool(design, spool_mm))).id
+  id = order_of(@saved.change_shelf(design, it => it.change_spool(design, spool_mm))).id
   @order_id = id
   forget_refusal()
-  @saved.change(it => it.open(id))
+  @saved.open(id)
 }
 
 pub fn delete_order(design: Design) {
   if @order.design == design { open_order(orders[0].id) }
-  @shelf.change(it => it.delete(design))
+  @saved.change_shelf(design, it => it.delete(design))
 }
 
 pub fn pick_up(level: Int) {
@@ -187,9 +184,9 @@ fn save(weaves: [List<Int>]) {
 
   (id, seen) = (@order.id, entry_of(@order).weaves)
   if @order.design is some(design) {
-    @shelf.change(it => it.save_weaves(design, weaves, seen))
+    @saved.change_shelf(design, it => it.save_weaves(design, weaves, seen))
   } else {
-    @saved.change(it => it.save_weaves(id, weaves, seen))
+    @saved.change_logbook(id, it => it.save_weaves(id, weaves, seen))
   }
 
   // This comes last, since a change first reports any save that this tab had missed.
@@ -201,14 +198,14 @@ pub fn deliver() {
   if not @is_sound { return }
   finished = @stack
   if @order.design is some(design) {
-    @mm_to_beat = @shelf.change(it => {
+    @mm_to_beat = @saved.change_shelf(design, it => {
       before = it.best_mm(design)
       it.deliver(design, finished.job.weaves())
       before
     })
   } else {
     @mm_to_beat = rating.limit_mm(@order, rating.max_stars)
-    @saved.change(it => it.deliver(finished))
+    @saved.change_logbook(finished.job.order.id, it => it.deliver(finished))
   }
 
   sound.chime()

@@ -52,12 +52,7 @@ test "a tab that slept doesn't wipe out the sieve that another has strung since"
   tab = open_strung(orders[6], [[0], []])
   string_through(tab, [5])
   tab.hide()
-  tab.store(
-    :local,
-    "logbook",
-    `{"entries":{"loom":{"weaves":[[0,4],[0,3,6]]}},"last_opened":"loom"}`,
-    is_heard: false,
-  )
+  tab.store(:local, "logbook/loom", `{"weaves":[[0,4],[0,3,6]]}`, is_heard: false)
   tab.show()
   tab.press_in("Notch 2", each("enter", "ctrl+z", "c"))
   playing.pick_up(tab, 1)

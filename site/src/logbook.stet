@@ -1,12 +1,12 @@
-// What's kept in the browser between visits.
+// The wire and the record of each of the ten.
 import json { Json }
 import ./stack { Stack, sorts_its_batch }
 
 // The notches that each hoop's wire visits, and the least wire that the order was ever filled with.
 pub data Entry { weaves: List<List<Int>> = [], best_mm: Size? = none }
-pub Entry is Json
+pub Entry is Json { is_saved = true }
 
-// The entries are under their orders' ids. No other file can write them.
+// The entries are under their orders' ids. Only an earlier version's save has `last_opened`.
 pub type Logbook { entries: Map<Text, Entry> = Map(), pub readonly last_opened: Text = "" }
   // Only a delivery can fill an order or change its record.
   claim every method except [deliver] {
@@ -27,7 +27,14 @@ pub fn Logbook.new() -> Logbook {
 
 pub fn Logbook.entry(self, id: Str) -> Entry { @entries.get(id) else Entry {} }
 
-pub fn Logbook.open(edit self, id: Str) { @last_opened = id }
+// The same logbook with these entries, which were saved since, in place of its own.
+pub fn Logbook.with_entries(self, newer: Map<Text, Entry>) -> Logbook {
+  claim every id: Text { result.entry(id) == (newer.get(id) else @entry(id)) }
+
+  var entries = @entries
+  for id, entry in newer { entries[id] = entry }
+  Logbook { ..self, entries }
+}
 
 // `seen` is what the caller takes to be saved. A tab that slept may have missed another's work, and
 // mustn't replace it.

@@ -76,7 +76,7 @@ test "each refusal says what to change, keeps what was typed, and makes nothing"
     typed = fields(tab)
     tab.click("Write the order")
     expect complaints(tab) == [complaint] and fields(tab) == typed
-    expect tab.stored(:local, "shelf") is none
+    expect playing.saves(tab).is_empty()
     tab.type(label, before)
   }
 

@@ -1,9 +1,8 @@
-import json
 import test_tabs { css, open_tab, role, wait }
 import ./helpers { buttons, full_shelf, three_sizes }
 import ./playing {
-  choose_own, fill, open_with, own_titles, pick_up, shake_out, string_through, targets,
-  title_in_hand, wire_count, wire_left, write_order,
+  choose_own, fill, open_with, own_titles, pick_up, saves, shake_out, store_order, string_through,
+  targets, title_in_hand, wire_count, wire_left, write_order,
 }
 import ./shelf { Shelf }
 
@@ -49,7 +48,7 @@ test "a tab goes to order 1 from whatever it was doing with an order that anothe
   pick_up(tab, 1)
   string_through(tab, [1, 9])
   tab.click(each("Shake", "Delete", "Other end"))
-  tab.store(:local, "shelf", json.encode(Shelf()))
+  store_order(tab, three_sizes(), Shelf())
   wait(1s)
   expect title_in_hand(tab) == first_title and tab.count(css(".notch")) == 6
   expect tab.is_visible("Shake") and tab.is_disabled("Undo") and tab.count(css("dialog")) == 0
@@ -61,12 +60,12 @@ test "a tab that slept through a deletion doesn't bring the order back, or strin
   choose_own(tab, 1)
   string_through(tab, [1, 4, 8, 5])
   tab.hide()
-  tab.store(:local, "shelf", json.encode(Shelf()), is_heard: false)
+  store_order(tab, buttons("1"), Shelf(), is_heard: false)
+  before = saves(tab)
   tab.show()
   if each(false, true) { shake_out(tab) } else { string_through(tab, [6]) }
   expect title_in_hand(tab) == first_title
     and wire_left(tab) == "480 mm"
     and tab.is_disabled("Undo")
-  expect tab.stored(:local, "shelf") == json.encode(Shelf())
-    and tab.count(css(".stamp, .award")) == 0
+  expect saves(tab) == before and tab.count(css(".stamp, .award")) == 0
 }

@@ -1,9 +1,10 @@
 // Steps and questions that the page tests share.
 import json
 import test_tabs { BoundingBox, BrowserTab, css, open_blank_tab }
-import ./design { Draft }
+import ./cabinet { Drawer }
+import ./design { Design, Draft }
 import ./link
-import ./logbook { Logbook }
+import ./logbook { Entry }
 import ./order { Order }
 import ./shelf { Shelf }
 
@@ -13,18 +14,16 @@ pub fn open_strung(
   weaves: [List<Int>],
   wants_less_motion: Bool = false,
 ) -> BrowserTab {
-  var logbook = Logbook()
-  logbook.open(order.id)
-  logbook.save_weaves(order.id, weaves, seen: [])
   tab = open_blank_tab()
   if wants_less_motion { tab.set_reduced_motion(true) }
   tab.set_frame_rate(10)
-  tab.store(:local, "logbook", json.encode(logbook))
+  tab.store(:local, "logbook/{order.id}", json.encode(Entry { weaves }))
+  tab.store(:local, "last_opened", order.id)
   tab.visit("/")
   tab
 }
 
-// Opens the page for a player who has these orders of their own, with order 1 in hand.
+// Opens the page on order 1, for a player who saved these own orders with an earlier version.
 pub fn open_with(shelf: Shelf) -> BrowserTab {
   tab = open_blank_tab()
   tab.set_frame_rate(10)
@@ -32,6 +31,15 @@ pub fn open_with(shelf: Shelf) -> BrowserTab {
   tab.visit("/")
   tab
 }
+
+// Saves this shelf's one order, or its lack of one, as another tab would in the drawer of `first`.
+pub fn store_order(tab: BrowserTab, first: Design, shelf: Shelf, is_heard: Bool = true) {
+  drawer = Drawer { order: shelf.own_orders().first() }
+  tab.store(:local, drawer_key(first), json.encode(drawer), is_heard: is_heard)
+}
+
+// Where an order is saved, given the design that it started with.
+pub fn drawer_key(first: Design) -> Text { "shelf/{json.encode(first)}" }
 
 // Opens the form and fills it in, without sending it.
 pub fn draw_up(tab: BrowserTab, draft: Draft) {
@@ -70,8 +78,9 @@ pub fn link_to(order: Draft, notches: [Int]) -> Text {
   "/#{link.fragment_for(order, [notches.map(notch => notch - 1)])}"
 }
 
-pub fn saves(tab: BrowserTab) -> List<Text?> {
-  [tab.stored(:local, "logbook"), tab.stored(:local, "shelf")]
+// Everything that's in storage, key by key.
+pub fn saves(tab: BrowserTab) -> List<(Text, Text?)> {
+  tab.stored_keys(:local).map(key => (key, tab.stored(:local, key)))
 }
 
 pub fn complaints(tab: BrowserTab) -> List<Text> { tab.texts(css(".field-error, .form-error")) }

@@ -2,7 +2,7 @@
 import json
 import test_tabs { BrowserTab, becomes_true, css, wait }
 import ./job { Job }
-import ./logbook { Logbook }
+import ./logbook { Entry }
 import ./order_book { orders }
 import ./playing {
   bead_places, open_strung, status, string_through, tally_rows, wire_count, wire_left,
@@ -140,9 +140,10 @@ fn findings_of(job: Job) -> List<Finding> {
 }
 
 fn job_on(tab: BrowserTab) -> Job {
-  logbook = json.decode<Logbook>(tab.stored(:local, "logbook") else panic("nothing is saved"))
-  order = orders.first_where(order => order.id == logbook.last_opened) else panic("no such order")
-  Job.restore(order, logbook.entry(order.id).weaves)
+  id = tab.stored(:local, "last_opened") else panic("nothing is saved")
+  order = orders.first_where(order => order.id == id) else panic("no such order")
+  entry = json.decode<Entry>(tab.stored(:local, "logbook/{id}") else panic("nothing is saved"))
+  Job.restore(order, entry.weaves)
 }
 
 fn level_in_hand(tab: BrowserTab) -> Int {

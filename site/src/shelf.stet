@@ -10,7 +10,7 @@ import ./survey { finds_room }
 
 pub const most_orders = 20
 
-pub type Rejection = shelf_is_full | cant_be_strung | doesnt_fill
+pub type Rejection = shelf_is_full(count: Int) | cant_be_strung | doesnt_fill
 
 pub type SpoolRefusal =
   | order_is_gone
@@ -22,13 +22,21 @@ pub type SpoolRefusal =
 data Card { entry: Entry = Entry {}, best_weaves: List<List<Int>> = [] }
 Card is Json
 
-// The oldest order comes first. The first two claims are also checked when a save is read.
+// One order, as it's saved. Its claim is also checked when it's read.
+pub type OwnOrder { pub readonly design: Design, card: Card }
+  claim @card.best_weaves.is_empty() or fills(@design, @card.best_weaves)
+
+pub OwnOrder is Json
+
+// The oldest order comes first. The first claim is also checked when a save is read.
 pub type Shelf { cards: Map<Design, Card> = Map() }
-  claim @cards.size <= most_orders
   // A best weave always fills its order.
   claim every design, card in @cards {
     card.best_weaves.is_empty() or fills(design, card.best_weaves)
   }
+  // No change takes it over the limit, though tabs that take the last place together all keep
+  // theirs.
+  claim every method { @cards.size <= max(old @cards.size, most_orders) }
   // While an order is kept, its best weave is never lost, and never gets longer.
   claim every method {
     every design: Design {
@@ -72,6 +80,24 @@ pub fn Shelf.new() -> Shelf {
   Shelf {}
 }
 
+// If two have the same design, the first is on the shelf.
+pub fn Shelf.of(orders: [OwnOrder]) -> Shelf {
+  claim every design: Design {
+    result.cards.get(design) == orders.first_where(order => order.design == design)?.card
+  }
+
+  var cards = Map<Design, Card>()
+  for order in orders {
+    if not cards.has(order.design) { cards[order.design] = order.card }
+  }
+
+  Shelf { cards }
+}
+
+pub fn Shelf.own_orders(self) -> List<OwnOrder> {
+  @cards.map((design, card) => OwnOrder { design, card })
+}
+
 pub fn Shelf.designs(self) -> List<Design> { @cards.keys() }
 pub fn Shelf.has(self, design: Design) -> Bool { @cards.has(design) }
 fn Shelf.card(self, design: Design) -> Card { @cards.get(design) else Card {} }
@@ -102,7 +128,7 @@ spec fn Shelf.leaves_the_others(self, before: Shelf, design: Design) -> Bool {
 // An order that's here already is left as it is.
 pub fn Shelf.add(edit self, design: Design) {
   spec is_new = not (old self).has(design)
-  claim fails == (is_new and old @cards.size == 20)
+  claim fails == (is_new and old @cards.size >= 20)
   claim if succeeds and is_new {
     @designs() == (old self).designs() + [design] and @card(design) == Card {}
   } else {
@@ -112,7 +138,7 @@ pub fn Shelf.add(edit self, design: Design) {
   claim @leaves_the_others(old self, design)
 
   if @has(design) { return }
-  if @cards.size == most_orders { fail Rejection.shelf_is_full }
+  if @cards.size >= most_orders { fail Rejection.shelf_is_full(@cards.size) }
   @cards[design] = Card {}
 }
 

@@ -87,8 +87,8 @@ test "both sieves of a stack have to be sound, and neither may be too tight" {
 
 test "twenty orders are kept, oldest first, and one of them can still be opened" {
   var shelf = full_shelf()
-  expect shelf.add(buttons()) fails Rejection.shelf_is_full
-  expect shelf.receive(buttons(), [Weave.short.notches]) fails Rejection.shelf_is_full
+  expect shelf.add(buttons()) fails Rejection.shelf_is_full(20)
+  expect shelf.receive(buttons(), [Weave.short.notches]) fails Rejection.shelf_is_full(20)
   shelf.add(buttons("7"))
   shelf.receive(buttons("3"), [Weave.short.notches])
   shelf.delete(buttons("2"))

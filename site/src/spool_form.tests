@@ -1,10 +1,11 @@
 import json
 import test_tabs { BrowserTab, css, open_tab, role, wait }
+import ./cabinet { Drawer }
 import ./helpers { buttons, full_shelf, three_sizes }
 import ./playing {
-  bead_places, choose_order, choose_own, complaints, fill, link_to, open_with, own_stars,
-  own_titles, pick_up, saves, shake_out, share, status, string_through, targets, title_in_hand,
-  wire_count, wire_left, write_order,
+  bead_places, choose_order, choose_own, complaints, drawer_key, fill, link_to, open_with,
+  own_stars, own_titles, pick_up, saves, shake_out, share, status, store_order, string_through,
+  targets, title_in_hand, wire_count, wire_left, write_order,
 }
 import ./shelf { Shelf }
 
@@ -39,6 +40,12 @@ fn refusal_of(tab: BrowserTab, typed: Str) -> Text {
   tab.click("Cancel")
   expect (saves(tab), spool(tab)) == before
   complaint
+}
+
+fn orders_saved(tab: BrowserTab) -> Text { saves(tab).filter_map(save => save.1).join(" ") }
+
+fn drawer_of_buttons(tab: BrowserTab) -> Drawer {
+  json.decode<Drawer>(tab.stored(:local, drawer_key(buttons())) else "")
 }
 
 fn spool(tab: BrowserTab) -> Text { tab.texts(css(".spool .left")).join(" ") }
@@ -204,12 +211,12 @@ test "one of 20 orders keeps its place, and the ten have no button" {
   set_time_limit(120s)
   tab = open_with(full_shelf())
   choose_own(tab, 3)
-  (titles, before) = (own_titles(tab), tab.stored(:local, "shelf") else "")
+  string_through(tab, [1, 4])
+  (titles, before) = (own_titles(tab), orders_saved(tab))
   change_spool(tab, 450)
   expect own_titles(tab) == titles and titles.size == 20
   expect tab.texts(css(".own-orders li:nth-child(3) [aria-current=true]")) == ["3"]
-  after = tab.stored(:local, "shelf") else ""
-  expect after.replace(`"spool_mm":450`, `"spool_mm":400`) == before
+  expect orders_saved(tab).replace(`"spool_mm":450`, `"spool_mm":400`) == before
   expect tab.is_visible("Change spool")
   choose_order(tab, 1)
   expect not tab.is_visible("Change spool")
@@ -283,7 +290,7 @@ test "a tab that slept changes a spool by what's saved now" {
   (missed, spool_mm) = (each(Missed.all), each(300, 340))
   tab = open_buttons()
   string_through(tab, [1, 3])
-  var shelf = json.decode<Shelf>(tab.stored(:local, "shelf") else "")
+  var shelf = Shelf.of([drawer_of_buttons(tab).order else panic("Buttons is saved")])
   match missed {
     :deletion => shelf.delete(buttons())
     :new_spool => _ = shelf.change_spool(buttons(), 500)
@@ -291,7 +298,7 @@ test "a tab that slept changes a spool by what's saved now" {
   }
 
   tab.hide()
-  tab.store(:local, "shelf", json.encode(shelf), is_heard: false)
+  store_order(tab, buttons(), shelf, is_heard: false)
   tab.show()
   ask_for(tab, "{spool_mm}")
   if missed != :more_wire {
@@ -304,7 +311,7 @@ test "a tab that slept changes a spool by what's saved now" {
     expect spool(tab) == "39 mm of wire left, out of 340" and tab.count(role(:dialog)) == 0
   }
 
-  expect tab.stored(:local, "shelf") == json.encode(shelf) and tab.is_disabled("Undo")
+  expect drawer_of_buttons(tab).order == shelf.own_orders().first() and tab.is_disabled("Undo")
 }
 
 test "a shake that ends behind the form still counts, and leaves what was typed" {

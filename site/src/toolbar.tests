@@ -105,12 +105,7 @@ test "Undo and a refusal last until another tab changes this order's wire" {
 test "a tab that slept through another order's changes keeps its Undo" {
   tab = open_tab("/")
   string_through(tab, [1, 4])
-  tab.store(
-    :local,
-    "logbook",
-    `{"entries":{"curtain":{"weaves":[[0,3]]},"floats":{"weaves":[[0,4]]}}}`,
-    is_heard: false,
-  )
+  tab.store(:local, "logbook/floats", `{"weaves":[[0,4]]}`, is_heard: false)
   tab.click("Clear")
   wait(1s)
   expect wire_count(tab) == 0

@@ -81,7 +81,8 @@ fn one_of(numbers: [Int]) -> Text {
 
 pub fn explain_rejection(rejection: Rejection) -> Text {
   match rejection {
-    :shelf_is_full =>
+    :shelf_is_full(count) if count > most_orders => "You have {count} orders of your own, and {most_orders} is the most, so delete {count - most_orders + 1} first."
+    :shelf_is_full(_) =>
       "You have {most_orders} orders of your own, which is the most, so delete one first."
     :cant_be_strung =>
       "Its weave breaks a rule of stringing, or needs more wire than its spool holds."
