@@ -1,5 +1,5 @@
-import test_tabs { BrowserTab, css, open_blank_tab, open_tab }
-import ./playing { choose_order, status, string_through, wire_count, wire_left }
+import test_tabs { BrowserTab, becomes_true, css, open_blank_tab, open_tab, wait }
+import ./playing { choose_order, open_phone, status, string_through, wire_count, wire_left }
 
 with test_tabs
 
@@ -133,4 +133,20 @@ test "the arrow keys go round the rim, and Enter or Space ties the wire" {
   tab.press("down")
   tab.press("enter")
   expect wire_left(tab) == "343 mm"
+}
+
+test "a pinch that starts on a notch leaves the wire and the shake alone" {
+  set_time_limit(120s)
+  (x, y) = each((46.0, -26.5), (0.0, -53.0))
+  tab = open_phone(390, 664)
+  string_through(tab, [1, 3, 5, 1, 4])
+  tab.tap("Shake")
+  hoop = css(".hoop")
+  tab.finger_down(hoop, x, y)
+  wait(each(0ms, 20ms, 80ms))
+  tab.finger_down(hoop, 0.0, 0.0, finger: 2)
+  tab.finger_move(hoop, -x / 2.0, -y / 2.0, finger: 2)
+  for finger in [1, 2] { tab.finger_up(finger: finger) }
+  expect wire_left(tab) == "119 mm" and tab.is_visible("Skip")
+  expect becomes_true(30s, () => tab.is_visible("Filled with 361 mm"))
 }

@@ -144,3 +144,12 @@ pub fn tally_rows(tab: BrowserTab) -> List<Text> {
 
 // Where the side view draws each bead.
 pub fn bead_places(tab: BrowserTab) -> List<BoundingBox> { tab.bounding_boxes(css(".stand .bead")) }
+
+pub fn open_phone(width: Int, height: Int) -> BrowserTab {
+  tab = open_blank_tab()
+  tab.add_touch_screen()
+  tab.set_frame_rate(10)
+  tab.resize(width, height)
+  tab.visit("/")
+  tab
+}
