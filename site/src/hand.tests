@@ -1,5 +1,5 @@
 import test_tabs { BrowserTab, becomes_true, css, open_blank_tab, open_tab, wait }
-import ./playing { choose_order, open_phone, status, string_through, wire_count, wire_left }
+import ./playing { choose_order, open_phone, saves, status, string_through, wire_count, wire_left }
 
 with test_tabs
 
@@ -149,4 +149,58 @@ test "a pinch that starts on a notch leaves the wire and the shake alone" {
   for finger in [1, 2] { tab.finger_up(finger: finger) }
   expect wire_left(tab) == "119 mm" and tab.is_visible("Skip")
   expect becomes_true(30s, () => tab.is_visible("Filled with 361 mm"))
+}
+
+// Where a finger can land when the wire is 1, 3, 5, 1, 4. One finger would change something at
+// each of these but the middle and the title.
+table Spot   | selector: Str        | x: F64 | y: F64 {
+  new_notch  | ".hoop"              | 46.0   | -26.5
+  last_notch | ".hoop"              | 0.0    | -53.0
+  middle     | ".hoop"              | 0.0    | 0.0
+  tool       | ".tool:nth-child(5)" | 20.0   | 20.0
+  title      | "h1"                 | 20.0   | 10.0
+}
+
+type Lead = together | soon | late | after_a_drag
+type Ending = spread | first_lifts | second_lifts | canceled
+
+fn land(tab: BrowserTab, spot: Spot, finger: Int) {
+  tab.finger_down(css(spot.selector), spot.x + F64(finger), spot.y, finger: finger)
+}
+
+fn pinch(tab: BrowserTab, first: Spot, second: Spot, lead: Lead, ending: Ending) {
+  land(tab, first, 1)
+  match lead {
+    :together => {}
+    :soon => wait(100ms)
+    :late => wait(400ms)
+    :after_a_drag => if first.selector == ".hoop" { tab.finger_move(css(".hoop"), -46.0, -26.5) }
+  }
+
+  land(tab, second, 2)
+  if ending == :canceled { return tab.cancel_touch() }
+  if ending == :spread { tab.finger_move(css(".hoop"), 46.0, 26.5, finger: 2) }
+  for finger in if ending == :second_lifts { [2, 1] } else { [1, 2] } {
+    tab.finger_up(finger: finger)
+  }
+}
+
+test "two fingers never change the wire, Undo, Redo or a shake, wherever and whenever they land" {
+  set_time_limit(120s)
+  (first, lead) = (each(Spot.all), each(Lead.all))
+  tab = open_phone(390, 844)
+  string_through(tab, [1, 3, 5, 1, 4, 2])
+  for second in Spot.all {
+    // Each round has a step to redo, and a shake that has only just begun.
+    for key in ["ctrl+shift+z", "ctrl+z", "s"] { tab.press(key) }
+    before = saves(tab)
+    for ending in Ending.all {
+      pinch(tab, first, second, lead, ending)
+      expect saves(tab) == before and tab.is_visible("Skip") and tab.is_enabled("Redo")
+      expect tab.count(css(".proposal, .slack")) == 0
+    }
+  }
+
+  tab.press("ctrl+z")
+  expect wire_left(tab) == "219 mm"
 }
