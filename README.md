@@ -120,6 +120,9 @@ Work on one order never costs another order, or its wire, record or best weave.
 - **Whenever a shake ends, the line under the hoop says whether the order is filled,** whether the
   shake played out, was skipped, or ended at once for someone who asks for less motion. Changing the
   wire, the spool or the order calls a shake off, and puts the beads back in the tray with no result.
+- **A finger strings nothing until it lifts,** and the stretches that it would make are dashed in
+  meanwhile. A second finger anywhere on the page calls them off, however late it lands, so a pinch
+  never changes the wire, Undo, Redo or a shake. A mouse or a pen ties its first notch as it's pressed.
 - **A refused stretch says why at once,** even during a shake or after one, and leaves the wire, the
   beads and the tally alone. The reason goes when a shake starts or ends, or when the wire, the spool,
   the sieve in hand or the order changes.

@@ -124,17 +124,27 @@ pub fn pick_up(level: Int) {
 pub fn forget_refusal() { @refusal = none }
 
 // Going back to the notch that the wire has just come from unpicks that stretch.
+pub fn job_after_tying(notch: Int) -> Job {
+  var next = copy @job
+  if @strand.previous_notch() == notch {
+    next.restring(@level, @strand.unpicked())
+  } else if @strand.loose_end() != notch {
+    next.tie(@level, notch)
+  }
+
+  next
+}
+
 pub fn tie(notch: Int) {
   if @strand.loose_end() == notch { return }
-  if @strand.previous_notch() == notch { return unpick() }
-  var next = copy @job
-  next.tie(@level, notch) catch refusal {
+  next = job_after_tying(notch) catch refusal {
     @refusal = :stretch(refusal)
     return
   }
 
+  is_longer = next.used_mm() > @job.used_mm()
   step_to(next)
-  if @strand.wires().last() is some(wire) { sound.pluck(length_mm(wire)) }
+  if is_longer and @strand.wires().last() is some(wire) { sound.pluck(length_mm(wire)) }
 }
 
 pub fn unpick() { rework(@strand.unpicked()) }

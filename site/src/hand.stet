@@ -1,17 +1,32 @@
 // The player's hand: where the pointer or the arrow keys are aiming, and any drag that's under way.
+import browser
 import ./bench
+import ./job { Job }
 import ./vector { Vector }
 
 // How near a notch the pointer has to be to aim at it, or to tie the wire there.
 const reach_mm = 11.0
 
-data Drag { pointer_id: Int, from: Int }
+data Drag { pointer_id: Int, from: Int, is_tied: Bool = false }
 
 pub var position: Vector? = none
 var keyed_notch: Int? = none
 var drag: Drag? = none
 
+// Whether the latest press was made while another finger was down.
+var is_pinching = false
+
 pub live aim = if @position is some(position) { notch_near(position) } else { @keyed_notch }
+
+// The notch that has been pressed, and isn't tied yet.
+pub live held_notch: Int? = if @drag is some(drag) and not drag.is_tied { drag.from } else { none }
+
+// The job that the next stretch starts from, or none if the notch that's held would be refused.
+pub live job: Job? = if @held_notch is some(notch) {
+  some(bench.job_after_tying(notch)) catch _ { none }
+} else {
+  bench.job
+}
 
 fn notch_near(position: Vector) -> Int? {
   hoop = bench.strand.hoop
@@ -21,12 +36,19 @@ fn notch_near(position: Vector) -> Int? {
   if nearest <= reach_mm { distances.find(nearest) } else { none }
 }
 
-// A press ties the wire at once, so a click and the start of a drag are the same thing.
-pub fn press(position: Vector, pointer_id: Int) {
-  if @drag is some(drag) and drag.pointer_id != pointer_id { return }
+// A click and the start of a drag are the same thing. A mouse ties the wire at once, but a finger
+// waits until it lifts, since until then it could be half of a pinch.
+pub fn press(position: Vector, pointer_id: Int, is_finger: Bool) {
+  if @is_pinching or (@drag is some(drag) and drag.pointer_id != pointer_id) { return }
   notch = notch_near(position) else return
+  @drag = Drag { pointer_id, from: notch }
+  if not is_finger { tie_held_notch() }
+}
+
+fn tie_held_notch() {
+  notch = @held_notch else return
+  if edit @drag is some(drag) { drag.is_tied = true }
   bench.tie(notch)
-  if bench.strand.loose_end() == notch { @drag = Drag { pointer_id, from: notch } }
 }
 
 pub fn move_to(position: Vector, pointer_id: Int) {
@@ -38,9 +60,10 @@ pub fn move_to(position: Vector, pointer_id: Int) {
 pub fn release(position: Vector, pointer_id: Int) {
   finished = @drag else return
   if finished.pointer_id != pointer_id { return }
+  tie_held_notch()
   let_go()
 
-  // A key or another tab may have moved the wire's end since the drag began.
+  // The first notch may have been refused, or a key or another tab may have moved the wire's end.
   if bench.strand.loose_end() == finished.from and notch_near(position) is some(notch) {
     bench.tie(notch)
   }
@@ -63,6 +86,17 @@ pub fn aim_by_key(notch: Int) {
 
 pub fn stop_aiming_at(notch: Int) {
   if @keyed_notch == notch { @keyed_notch = none }
+}
+
+// A pinch's other finger may land anywhere on the page. This hears each press before the hoop does.
+task watch_for_pinches {
+  document.on_pointerdown(event => hear_press(event.is_primary), capture: true)
+  await until false
+}
+
+fn hear_press(is_first_down: Bool) {
+  @is_pinching = not is_first_down
+  if @is_pinching { let_go() }
 }
 
 // What the hand was doing on one hoop means nothing on another.

@@ -123,6 +123,30 @@ test "a finger can drag or tap, and a second finger or a canceled touch strings 
   expect wire_left(tab) == "293 mm"
 }
 
+test "a finger shows what it will string, and strings it as it lifts" {
+  tab = open_phone(390, 664)
+  string_through(tab, [1])
+  hoop = css(".hoop")
+  tab.finger_down(hoop, 46.0, 26.5)
+  expect tab.texts(css(".proposal")) == ["87 mm"]
+  tab.finger_move(hoop, -46.0, -26.5)
+  expect tab.texts(css(".proposal")) == ["87 mm", "100 mm"] and wire_count(tab) == 0
+  tab.finger_up()
+  expect wire_left(tab) == "293 mm" and tab.count(css(".proposal")) == 0
+  tab.tap("Undo")
+  expect wire_left(tab) == "393 mm"
+}
+
+test "a finger's drag from a notch that's refused says why, and strings nothing" {
+  tab = open_phone(390, 664)
+  string_through(tab, [1, 3, 5, 1])
+  tab.finger_down(css(".hoop"), 46.0, 26.5)
+  tab.finger_move(css(".hoop"), 0.0, 53.0)
+  tab.finger_up()
+  expect status(tab) == "There's already a wire between those two notches." and wire_count(tab) == 3
+  expect tab.count(css(".proposal")) == 0
+}
+
 test "the arrow keys go round the rim, and Enter or Space ties the wire" {
   tab = open_tab("/")
   tab.press_in("Notch 1", "enter")
@@ -190,15 +214,13 @@ test "two fingers never change the wire, Undo, Redo or a shake, wherever and whe
   (first, lead) = (each(Spot.all), each(Lead.all))
   tab = open_phone(390, 844)
   string_through(tab, [1, 3, 5, 1, 4, 2])
+  for key in ["ctrl+z", "s"] { tab.press(key) }
+  before = saves(tab)
   for second in Spot.all {
-    // Each round has a step to redo, and a shake that has only just begun.
-    for key in ["ctrl+shift+z", "ctrl+z", "s"] { tab.press(key) }
-    before = saves(tab)
-    for ending in Ending.all {
-      pinch(tab, first, second, lead, ending)
-      expect saves(tab) == before and tab.is_visible("Skip") and tab.is_enabled("Redo")
-      expect tab.count(css(".proposal, .slack")) == 0
-    }
+    // The endings take turns, so that each one meets every pair of the other three choices.
+    pinch(tab, first, second, lead, Ending.all[(Int(first) + Int(second) + Int(lead)) % 4])
+    expect saves(tab) == before and tab.is_visible("Skip") and tab.is_enabled("Redo")
+    expect tab.count(css(".proposal, .slack")) == 0
   }
 
   tab.press("ctrl+z")

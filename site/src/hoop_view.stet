@@ -6,6 +6,7 @@ import ./hand
 import ./hints { ChalkLines }
 import ./hoop { length_mm }
 import ./invitation { Invitation }
+import ./job { Job }
 import ./shaker
 import ./sieve_picture { Gauges, Holes, Rim, Wires }
 import ./vector { Vector, hoop_radius_mm }
@@ -23,7 +24,7 @@ pub view HoopInHand() {
     viewBox="{-picture_mm / 2.0} {-picture_mm / 2.0} {picture_mm} {picture_mm}"
     role="group"
     aria-label="The hoop"
-    on.pointerdown={if event.button == 0 { hand.press(position_of(event), event.id) }}
+    on.pointerdown={if event.button == 0 { hand.press(position_of(event), event.id, event.touch) }}
     on.pointermove={hand.move_to(position_of(event), event.id)}
     on.pointerup={hand.release(position_of(event), event.id)}
     on.pointerleave={hand.leave()}
@@ -46,7 +47,8 @@ pub view HoopInHand() {
         />
       }
       if not shaker.is_shaking { <ChalkLines/> }
-      if bench.strand.loose_end() is some(end) { <NextStretch end={end}/> }
+      if hand.held_notch is some(notch) { <Stretch job={bench.job} notch={notch}/> }
+      if hand.job is some(job) { <NextStretch job={job}/> }
       for notch in 0..bench.strand.hoop.angles.size {
         <Notch notch={notch} angle={bench.strand.hoop.degrees(notch)}/>
       }
@@ -55,26 +57,32 @@ pub view HoopInHand() {
 }
 
 // The wire that's being aimed, which hangs slack until it's near a notch.
-view NextStretch(end: Int) {
-  hoop = bench.strand.hoop
-  from = Vector.at(hoop.point(end))
+view NextStretch(job: Job) {
+  strand = job.strands[bench.level]
+  end = strand.loose_end() else return
+  from = Vector.at(strand.hoop.point(end))
 
-  if hand.aim is some(notch) and hoop.has(notch) {
-    to = Vector.at(hoop.point(notch))
-    cost_mm = length_mm(hoop.wire(end, notch))
-    if bench.strand.previous_notch() == notch {
-      <Proposal from={from} to={to} label="Unpick" is_warning={true}/>
-    } else if notch != end and not bench.strand.joins(end, notch) {
-      <Proposal
-        from={from}
-        to={to}
-        label="{cost_mm} mm"
-        is_warning={cost_mm > bench.job.left_mm()}
-      />
-    }
+  if hand.aim is some(notch) {
+    <Stretch job={job} notch={notch}/>
   } else if hand.position is some(to) and to.length() < hoop_radius_mm {
     sag = (from + to) / 2.0 + Vector { y: (to - from).length() * 0.12 }
     <path class="slack" d="M {from.svg()} Q {sag.svg()} {to.svg()}"/>
+  }
+}
+
+// What tying this job's wire to the notch would do.
+view Stretch(job: Job, notch: Int) {
+  strand = job.strands[bench.level]
+  end = strand.loose_end() else return
+
+  if strand.hoop.has(notch) {
+    (from, to) = (Vector.at(strand.hoop.point(end)), Vector.at(strand.hoop.point(notch)))
+    cost_mm = length_mm(strand.hoop.wire(end, notch))
+    if strand.previous_notch() == notch {
+      <Proposal from={from} to={to} label="Unpick" is_warning={true}/>
+    } else if notch != end and not strand.joins(end, notch) {
+      <Proposal from={from} to={to} label="{cost_mm} mm" is_warning={cost_mm > job.left_mm()}/>
+    }
   }
 }
 
@@ -107,7 +115,7 @@ view Notch(notch: Int, angle: F64) {
     class="notch"
     class.used={bench.strand.notches.has(notch)}
     class.loose-end={@is_loose_end}
-    class.aimed={hand.aim == notch}
+    class.aimed={hand.aim == notch or hand.held_notch == notch}
     class.inviting={bench.strand.notches.is_empty()}
     transform="rotate({angle}) translate(0 {-hoop_radius_mm})"
     role="button"
