@@ -1,12 +1,7 @@
 #!/usr/bin/env node
 // Real tabs of one browser save at the same moment, and nothing may be lost.
 import { eventually, sleep, withChromium } from "./support/chromium.mjs";
-
-function linkTo(title, weave = [0, 3, 7, 4]) {
-  const beads = [{ count: 3, mm: 36 }, { count: 9, mm: 12 }];
-  const message = { order: { title, beads, hoops: [8], spool_mm: 400 }, weaves: [weave] };
-  return `/#order=${Buffer.from(JSON.stringify(message)).toString("base64url")}`;
-}
+import { linkTo } from "./support/links.mjs";
 
 // Checks what each tab shows once it has heard from the others, and again after a reload.
 async function expectToLast(what, tabs, expected) {
