@@ -122,7 +122,11 @@ Work on one order never costs another order, or its wire, record or best weave.
   wire, the spool or the order calls a shake off, and puts the beads back in the tray with no result.
 - **A finger strings nothing until it lifts,** and the stretches that it would make are dashed in
   meanwhile. A second finger anywhere on the page calls them off, however late it lands, so a pinch
-  never changes the wire, Undo, Redo or a shake. A mouse or a pen ties its first notch as it's pressed.
+  never changes the wire, Undo, Redo or a shake. A mouse ties its first notch as it's pressed.
+- **The second half of a double press never reaches the hoop,** if the first half was anywhere else.
+  That's a press within half a second of the last, and within 10 px of it for a mouse or 40 px for a
+  finger, or any that the system counts as a double click. Stet likewise drops one on a button that
+  has just come up. Quick presses on one notch after another all count, and so do those on one tool.
 - **A refused stretch says why at once,** even during a shake or after one, and leaves the wire, the
   beads and the tally alone. The reason goes when a shake starts or ends, or when the wire, the spool,
   the sieve in hand or the order changes.
@@ -180,7 +184,7 @@ It's all in site/src, with each file's tests and styles beside it. test/ drives 
   rating and logbook are the game round them. design has the limits on an own order, shelf keeps
   those orders, cabinet lays them out for saving, and link writes and reads what's shared.
 - **Motion and shapes:** vector, outline, body and shake. No rule depends on their floats.
-- **State:** bench, hand, shaker and link_opener. saves has the work that's saved, and folder its keys.
+- **State:** bench, hand, double_press, shaker and link_opener. saves has the work that's saved, and folder its keys.
 - **Views:** app, and the rest.
 
 The page uses Stet's look, icons, tabs, dialog, tooltips, shortcuts, list_keys, undo and data_table.

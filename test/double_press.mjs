@@ -75,7 +75,7 @@ async function pressTwice(tab, kind, label) {
     window.clicked = new Promise(resolve => button(it).addEventListener("click", () => resolve()));
     return middleOf(button(it));
   }, label);
-  const timeMs = Date.now() - kind.gapMs;
+  const timeMs = Date.now();
   await press(tab, kind, first, timeMs, 1);
   await tab.run(() => clicked);
   if (await tab.run(() => document.querySelector("dialog[open]") !== null)) return false;
@@ -87,7 +87,7 @@ async function pressTwice(tab, kind, label) {
   assert.deepEqual(await saves(tab), before, `${kind.name} on ${label} changed the wire`);
 
   // A press of its own on that same spot does count.
-  await press(tab, kind, second, timeMs + kind.gapMs + 600, 1);
+  await press(tab, kind, second, Math.max(Date.now(), timeMs + kind.gapMs) + 600, 1);
   assert.notDeepEqual(await saves(tab), before, `a later press was lost after ${label}`);
   return true;
 }

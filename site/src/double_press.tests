@@ -74,3 +74,14 @@ test "quick presses on one notch after another all count, even straight after a 
 
   expect wire_left(tab) == "119 mm"
 }
+
+test "Enter twice on a refused link's button doesn't tie the notch that had the focus" {
+  set_time_limit(120s)
+  tab = open_tab("/")
+  string_through(tab, [1, 4])
+  tab.press("right")
+  tab.visit("/#order=")
+  expect tab.is_focused("Back to the bench")
+  for _ in 0..2 { tab.press("enter") }
+  expect wire_left(tab) == "380 mm" and tab.count(css("dialog")) == 0
+}

@@ -1,6 +1,7 @@
 // The player's hand: where the pointer or the arrow keys are aiming, and any drag that's under way.
 import browser
 import ./bench
+import ./double_press
 import ./job { Job }
 import ./vector { Vector }
 
@@ -36,17 +37,18 @@ fn notch_near(position: Vector) -> Int? {
   if nearest <= reach_mm { distances.find(nearest) } else { none }
 }
 
-// A click and the start of a drag are the same thing. A mouse ties the wire at once, but a finger
-// waits until it lifts, since until then it could be half of a pinch.
-pub fn press(position: Vector, pointer_id: Int, is_finger: Bool) {
+// A click and the start of a drag are the same thing, and this only takes hold of the notch.
+pub fn press(position: Vector, pointer_id: Int) {
   if @is_pinching or (@drag is some(drag) and drag.pointer_id != pointer_id) { return }
   notch = notch_near(position) else return
   @drag = Drag { pointer_id, from: notch }
-  if not is_finger { tie_held_notch() }
 }
 
-fn tie_held_notch() {
+// A mouse comes here with its mousedown, which counts its clicks. A finger doesn't until it lifts,
+// since until then it could be half of a pinch.
+pub fn tie_held_notch() {
   notch = @held_notch else return
+  if double_press.is_second_half { return let_go() }
   if edit @drag is some(drag) { drag.is_tied = true }
   bench.tie(notch)
 }
@@ -58,9 +60,9 @@ pub fn move_to(position: Vector, pointer_id: Int) {
 }
 
 pub fn release(position: Vector, pointer_id: Int) {
-  finished = @drag else return
-  if finished.pointer_id != pointer_id { return }
+  if @drag?.pointer_id != pointer_id { return }
   tie_held_notch()
+  finished = @drag else return
   let_go()
 
   // The first notch may have been refused, or a key or another tab may have moved the wire's end.

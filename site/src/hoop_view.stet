@@ -2,6 +2,7 @@
 import widgets/list_keys
 import ./beads_from_above { BeadsFromAbove }
 import ./bench
+import ./double_press
 import ./hand
 import ./hints { ChalkLines }
 import ./hoop { length_mm }
@@ -24,7 +25,14 @@ pub view HoopInHand() {
     viewBox="{-picture_mm / 2.0} {-picture_mm / 2.0} {picture_mm} {picture_mm}"
     role="group"
     aria-label="The hoop"
-    on.pointerdown={if event.button == 0 { hand.press(position_of(event), event.id, event.touch) }}
+    on.pointerdown={
+      double_press.hear_press(event)
+      if event.button == 0 { hand.press(position_of(event), event.id) }
+    }
+    on.mousedown={
+      double_press.hear_click_count(event.click_count)
+      hand.tie_held_notch()
+    }
     on.pointermove={hand.move_to(position_of(event), event.id)}
     on.pointerup={hand.release(position_of(event), event.id)}
     on.pointerleave={hand.leave()}

@@ -5,6 +5,7 @@ import ./bench
 import ./design { Flaw }
 import ./link { Unreadable }
 import ./shelf { Rejection }
+import ./ticket
 import ./wording
 
 // Why the last link was refused.
@@ -34,18 +35,24 @@ fn refusal_after_opening(fragment: Str) -> Text? {
   none
 }
 
+// The focus would otherwise go back to a notch or a tool, which a second Enter would press.
+fn dismiss() {
+  @reason = none
+  ticket.focus_title()
+}
+
 pub view LinkRefusal() {
   if @reason is some(reason) {
     <dialog.AlertDialog
       class="link-refusal"
       aria-labelledby="link-refusal-title"
       aria-describedby="link-refusal-reason"
-      on.close={@reason = none}
+      on.close={dismiss()}
     >
       <h2 id="link-refusal-title">"That link was refused"</h2>
       <p id="link-refusal-reason">{reason}</p>
       <footer>
-        <button class="primary" on.click={@reason = none}>"Back to the bench"</button>
+        <button class="primary" on.click={dismiss()}>"Back to the bench"</button>
       </footer>
     </dialog.AlertDialog>
   }
