@@ -130,6 +130,8 @@ Work on one order never costs another order, or its wire, record or best weave.
 - **A refused stretch says why at once,** even during a shake or after one, and leaves the wire, the
   beads and the tally alone. The reason goes when a shake starts or ends, or when the wire, the spool,
   the sieve in hand or the order changes.
+- **The line under the hoop and the tools end within 150 px of it,** in any window that's at least
+  280 px wide. The hoop is pinned beside a long list only where they fit in the window with it.
 - **Tabs share their work.** If a tab slept while another changed its order's wire, its first move
   isn't made, and shows the newer wire instead. Undo lasts until the page is reloaded, another order
   is opened in this tab, or another tab changes this order's wire.

@@ -18,14 +18,18 @@ main :global(.own-orders) { grid-area: own }
 .sorting { grid-area: sorting; display: grid; grid-template-columns: minmax(0, 1fr); gap: 0.5rem }
 
 /* The hoop takes whatever height the header and the controls leave. */
-.work { grid-area: work; --controls: 12.75rem }
+.work { grid-area: work; container-type: inline-size; --controls: 12.75rem }
 .work.stacked { --controls: 15.25rem }
-.work :global(.hoop) { max-width: max(100dvh - var(--controls), 20rem); margin-inline: auto }
+.work :global(.hoop) { max-width: max(100dvh - var(--controls), min(20rem, 100dvh)); margin-inline: auto }
 
 /* On a tablet, the batch goes under the order. */
 @media (max-width: 68rem) {
   header { grid-template-columns: auto 1fr auto }
   main { grid-template: "brief work" auto "sorting work" auto "own work" 1fr / 17rem minmax(0, 1fr); row-gap: 1rem }
+}
+
+/* The bench is pinned only where all of it fits, since its foot would otherwise stay out of sight. */
+@media (max-width: 68rem) and (min-height: 36rem) {
   .work { position: sticky; top: 0.5rem }
 }
 

@@ -18,3 +18,12 @@ button { background: var(--gold); color: #2b1d05; font-weight: 600 }
 .award { font-size: 2rem; line-height: 1; animation: award 0.5s cubic-bezier(0.3, 1.8, 0.5, 1) }
 
 @keyframes award { from { scale: 0.2; opacity: 0 } }
+
+/* On a narrow bench the words get the first row to themselves, so that the tools stay close. */
+@container (width < 31rem) {
+  .status-line { column-gap: 0.6rem; line-height: 1.25 }
+  .status-line > div { order: -1; flex-basis: 100% }
+  p, .farewell { font-size: 1rem }
+  small { display: block; font-size: 0.85rem }
+  .award { font-size: 1.4rem }
+}

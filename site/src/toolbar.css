@@ -1,4 +1,4 @@
-.toolbar { display: flex; flex-wrap: wrap; justify-content: center; gap: 0.5rem 0.15rem; margin-top: 0.4rem }
+.toolbar { display: flex; justify-content: center; gap: 0.15rem; margin-top: 0.4rem }
 
 .tool {
   flex-direction: column;
@@ -21,8 +21,9 @@
   8%, 16% { rotate: 3deg }
 }
 
-@media (max-width: 44rem) {
-  .toolbar { flex-wrap: nowrap; gap: 0 }
+/* The tools keep to one row, however narrow the bench is. */
+@container (width < 31rem) {
+  .toolbar { gap: 0 }
   .tool { flex: auto; min-width: 0; padding-inline: 0; font-size: 0.72rem }
   .shake { flex: none; flex-direction: column; gap: 0; min-width: 4.5rem; margin: 0; padding: 0; font-size: 0.9rem }
 }

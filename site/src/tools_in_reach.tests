@@ -49,7 +49,7 @@ table Line    | order: Int | weave: List<Int>            | says: Str {
 }
 
 // These are on both sides of each size at which the layout changes.
-const widths: List<Int> = [280, 320, 390, 519, 520, 704, 705, 780, 839, 840, 1088, 1089, 1400]
+const widths: List<Int> = [280, 320, 390, 519, 520, 704, 705, 780, 839, 840, 1088, 1089, 1136]
 const heights: List<Int> = [300, 450, 575, 576]
 
 test "the line and the tools are in reach at any window size, whatever the line says" {
