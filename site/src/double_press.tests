@@ -1,4 +1,4 @@
-import test_tabs { BrowserTab, css, open_tab, wait }
+import test_tabs { BoundingBox, BrowserTab, css, open_tab, wait }
 import ./design { Draft }
 import ./helpers { buttons }
 import ./playing {
@@ -84,4 +84,27 @@ test "Enter twice on a refused link's button doesn't tie the notch that had the 
   expect tab.is_focused("Back to the bench")
   for _ in 0..2 { tab.press("enter") }
   expect wire_left(tab) == "380 mm" and tab.count(css("dialog")) == 0
+}
+
+test "a double press on Next order doesn't reach the tool that comes up under it" {
+  set_time_limit(120s)
+  tab = open_phone(390, 844)
+  choose_order(tab, 2)
+  string_through(tab, [1, 4, 7])
+  choose_order(tab, 1)
+  _ = fill(tab, [1, 3, 5, 1, 4])
+  button = tab.bounding_box("Next order")
+  (x, y) = (button.width * 0.6, button.height - 2.0)
+  if each(false, true) {
+    tab.point_at("Next order", x, y)
+    tab.double_click("Next order")
+  } else {
+    for _ in 0..2 {
+      tab.finger_down(css("html"), button.x + x, button.y + y)
+      tab.finger_up()
+    }
+  }
+
+  spot = BoundingBox { x: button.x + x, y: button.y + y, width: 1.0, height: 1.0 }
+  expect tab.bounding_box("Clear").overlaps(spot) and wire_left(tab) == "216 mm"
 }
