@@ -221,9 +221,7 @@ pub fn deliver() {
   sound.chime()
 }
 
-pub fn stars_earned(order: Order) -> Int {
-  rating.stars_for(order, entry_of(order).best_mm else return 0)
-}
+pub fn stars_earned(order: Order) -> Int { rating.stars_for(order, entry_of(order).best_mm) }
 
 // Undo mustn't erase another tab's work, but most of what that tab saves leaves this wire alone.
 fn hear_other_tab() {

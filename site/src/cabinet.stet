@@ -58,6 +58,7 @@ pub fn Cabinet.drawer_for(self, design: Design, after: Shelf) -> Drawer {
   Drawer {
     place,
     // An order whose spool has changed is the one that wasn't there before.
-    order: after.own_orders().first_where(own => own.design == design or not before.has(own.design)),
+    order: after.own_orders()
+      .first_where(own => own.design == design or not before.has(own.design)),
   }
 }

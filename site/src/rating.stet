@@ -15,15 +15,17 @@ pub fn limit_mm(order: Order, stars: Int) -> Int {
   }
 }
 
-pub fn stars_for(order: Order, used_mm: Int) -> Int {
+// `record_mm` is none for an order that hasn't been filled.
+pub fn stars_for(order: Order, record_mm: Int?) -> Int {
   spec best_mm = Job.restore(order, order.best_weaves).used_mm()
   claim 0 <= result <= max_stars
-  claim (result == 3) == (used_mm <= best_mm)
-  claim (result >= 2) == (used_mm - best_mm <= order.spool_mm - used_mm)
+  claim (result == 3) == (record_mm is some(mm) and mm <= best_mm)
+  claim (result >= 2) == (record_mm is some(mm) and mm - best_mm <= order.spool_mm - mm)
 
-  // The page takes an order with no stars to be unfilled, so any job has to earn one.
-  claim (result >= 1) == (used_mm <= order.spool_mm)
+  // An order has a star just when it has been filled, whatever its spool is now.
+  claim (result >= 1) == (record_mm is not none)
 
+  used_mm = record_mm else return 0
   for stars in reverse 1..=max_stars {
     if used_mm <= limit_mm(order, stars) { return stars }
   }
