@@ -61,7 +61,7 @@ hoop doesn't cure any of them. The form names the nearest sizes that the order's
 - **A new spool is refused** if it isn't a whole 200 to 3000 mm, if it's shorter than the wire that's
   strung or than the best weave, or if it would make the order the same as another of the player's.
 - **A spool may be shorter than the record,** where a link has brought a better weave. The stamp
-  stays, and the list shows three empty stars until the order is filled again or the spool is longer.
+  stays, and so does one star: an order has a star just when it has been filled.
 - **Undo and Redo outlast a change of spool,** and don't take it back. A step that needs more wire
   than the spool now holds is refused with the shortfall, and can be taken once the spool is longer.
 - **A link** has the order and its best weave after its `#`, so no server sees them. Whatever follows
@@ -157,7 +157,7 @@ These gaps apply to every row below.
 | The wire is limited | Each stretch costs its length to the nearest millimeter. The wire that's used counts every stretch on every hoop, and is never more than the spool holds. Unpicking, or changing ends, needs no more wire. (hoop, strand, job) | Where the notches are, and when the page says that the wire can go no further |
 | A stretch is refused only for a reason | No stretch is ever strung twice. A tie succeeds just when the notch is there, the stretch is new and the wire reaches, and then adds just that stretch. Otherwise it changes nothing, and gives the right reason and shortfall. (strand, job) | The words for each reason, and when they come and go |
 | Work that's saved comes back | Stringing the saved notches again gives the same wire. A saved weave that breaks a rule is strung up to the first notch that would be refused. A move is saved just when the saved wire is still what the tab says it last saw, and it leaves the other orders alone. Nothing else changes a saved wire, except deleting its order. (job, logbook, shelf) | Writing and reading the browser's storage, a second tab, that a tab says truly what it last saw, and Undo |
-| Spare wire earns stars | Three go to as little wire as the best weave takes, two to anything up to halfway from there to the whole spool, and one to the rest of the spool. A record that's longer than the spool gets none. (rating) | That the ten's best weaves fill them, and the stars that are drawn |
+| Spare wire earns stars | Three go to as little wire as the best weave takes, two to anything up to halfway from there to the whole spool, and one to any other record, even if it's longer than the spool. An order with no record has none. (rating) | That the ten's best weaves fill them, and the stars that are drawn |
 | Work on one order never costs another | The key that's chosen for an own order never holds a different one, as far as this tab has heard. Each own order that's read is on the shelf with its own wire, record and best weave, unless an earlier one is the same order. Each of the ten has its own save if there is one, and otherwise the earlier version's. (cabinet, shelf, logbook) | That a change writes just that key, with the right contents, and that tabs which save together choose different keys. The places in the list, and reading an earlier version's own orders. Every kind of save is merged with another tab's, and test/two_tabs.mjs races real tabs |
 | An own order keeps to the limits | The check that the form and a link share accepts an order just when it's within the limits above and has no hoop and size on the code's list of refused pairs. No other order can be saved. (design) | That the list has just the six pairs above, that those are misjudged and no others are, the nearest sizes, reading the form's fields, the words of a refusal, and that the hoops get the notches that were asked for |
 | An own order's best weave fills it, and never gets longer | A best weave can be strung whole from its spool, and leaves each sieve no room for its own size and room for the next. A fill or a link replaces it just when there was none or the new one uses less wire. While the order is kept, nothing removes or lengthens it. (shelf, survey) | That Hint, the stars and Share go by it, and what the line under the hoop says. A save that's changed by hand can hold a longer weave, so long as that fills the order |

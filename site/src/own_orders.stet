@@ -30,8 +30,7 @@ pub view OwnOrders() {
               }
             >
               <span class="title">{order.title}</span>
-              // A record earns no stars if the spool has since been made shorter than it.
-              if bench.entry_of(order).best_mm is not none { <Stars count={stars}/> }
+              if stars > 0 { <Stars count={stars}/> }
             </button>
           </li>
         }

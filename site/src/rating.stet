@@ -4,15 +4,13 @@ import ./order { Order }
 
 pub const max_stars = 3
 
-// The most wire that earns this many stars. Three need the best weave that's known, one allows the
-// whole spool, and two are halfway between.
+// The most wire that earns two or three stars. Three need the best weave that's known, and two are
+// halfway from there to the whole spool.
 pub fn limit_mm(order: Order, stars: Int) -> Int {
+  require 2 <= stars <= max_stars
+
   best_mm = Job.restore(order, order.best_weaves).used_mm()
-  match stars {
-    3 => best_mm
-    2 => (best_mm + order.spool_mm) / 2
-    else => order.spool_mm
-  }
+  if stars == max_stars { best_mm } else { (best_mm + order.spool_mm) / 2 }
 }
 
 // `record_mm` is none for an order that hasn't been filled.
@@ -26,9 +24,9 @@ pub fn stars_for(order: Order, record_mm: Int?) -> Int {
   claim (result >= 1) == (record_mm is not none)
 
   used_mm = record_mm else return 0
-  for stars in reverse 1..=max_stars {
+  for stars in reverse 2..=max_stars {
     if used_mm <= limit_mm(order, stars) { return stars }
   }
 
-  0
+  1
 }
