@@ -97,6 +97,11 @@ Work on one order never costs another order, or its wire, record or best weave.
 - **A damaged save starts afresh with no message,** so an own order that can't be read is gone. If
   it's saved over, its text is kept under `logbook.unread/` or `shelf.unread/`. An earlier version's
   save holds all the ten, or all the own orders, and they start afresh together.
+- **Orders with different spools are never merged.** A friend's link for the old spool adds a second
+  order, and its weave can't reach the one whose spool was changed.
+- **"Copied." is about the link as it was when it was copied,** even if a shake that ends behind the
+  dialog has since changed the one that's shown.
+- **A link that's refused for want of room has to be opened again,** once an order has been deleted.
 - **Work needn't outlast a browser that's killed,** which can lose a minute of moves.
 - **A stack's third size may be held by a hole that has under 0.003 mm to spare.** That changes no
   color and no verdict.

@@ -1,5 +1,8 @@
 # Reviews
 
+Every bug below has been fixed. A filled order now keeps a star, and the owner's answers to the other
+questions are in README.md.
+
 ## 2027-01-09, at 6b18244
 
 "Buttons" has 3 beads of 36 mm and 9 of 12 mm, 8 notches and a 400 mm spool. "Toggles" is the same
