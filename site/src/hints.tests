@@ -1,16 +1,16 @@
 import test_tabs { css, open_tab }
 import ./order_book { orders }
-import ./playing { choose_order, open_strung, shake_out, string_through, wire_count }
+import ./playing { chalk, choose_order, open_strung, shake_out, string_through, wire_count }
 
 with test_tabs
 
 test "hints spell out a weave that earns three stars, and use no wire" {
   tab = open_tab("/")
   tab.click("Hint")
-  expect tab.texts(css(".chalk-note")) == ["The best weave starts 1 → 3…"]
+  expect chalk(tab) == "The best weave starts 1 → 3…"
   expect tab.attribute(css(".chalk"), "d") == "M 0 -50 L 43.3 25" and wire_count(tab) == 0
   for _ in 0..3 { tab.press("h") }
-  expect tab.texts(css(".chalk-note")) == ["The best weave goes 1 → 3 → 5 → 1 → 4."]
+  expect chalk(tab) == "The best weave goes 1 → 3 → 5 → 1 → 4."
   string_through(tab, [1, 3])
   expect tab.count(css(".chalk")) == 3
   tab.click("Hide")

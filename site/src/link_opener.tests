@@ -2,8 +2,8 @@ import test_tabs { BrowserTab, css, open_tab, wait }
 import ./design { Draft }
 import ./helpers { buttons, draft_of, full_shelf }
 import ./playing {
-  choose_order, choose_own, fill, link_to, open_with, own_stars, own_titles, saves, string_through,
-  targets, title_in_hand, wire_count, wire_left, write_order,
+  chalk, choose_order, delete_order, fill, link_to, open_buttons, open_with, own_stars, own_titles,
+  saves, stamp, string_through, targets, title_in_hand, wire_count, wire_left, write_order,
 }
 
 with test_tabs
@@ -14,7 +14,7 @@ test "a link adds its order unstrung and unfilled, with the weave to beat" {
   set_time_limit(120s)
   tab = open_tab(link_to(buttons(), [1, 3, 4, 8, 5]))
   expect title_in_hand(tab) == "Buttons" and wire_count(tab) == 0 and own_stars(tab) == 0
-  expect tab.count(css(".stamp")) == 0 and tab.address() == "/"
+  expect stamp(tab) == "" and tab.address() == "/"
   expect fill(tab, [1, 3, 6, 2, 7])
     == "Order filled with 355 mm of wire. It can be done with 54 mm less."
   expect own_stars(tab) == 1
@@ -23,16 +23,14 @@ test "a link adds its order unstrung and unfilled, with the weave to beat" {
     == "Order filled with 284 mm of wire. That beats the best weave known!"
   expect own_stars(tab) == 3 and targets(tab) == "58 mm left, 116 mm left"
 
-  tab.click("Delete")
-  tab.click("Delete the order")
+  delete_order(tab)
   tab.reload()
   expect own_titles(tab).is_empty()
 }
 
 test "a link to an order that the player has changes only its best weave, and only for a shorter" {
   set_time_limit(120s)
-  tab = open_tab("/")
-  write_order(tab, buttons())
+  tab = open_buttons()
   _ = fill(tab, [1, 3, 4, 8, 5])
   tab.click("Clear")
   string_through(tab, [2, 5])
@@ -41,8 +39,7 @@ test "a link to an order that the player has changes only its best weave, and on
     tab.visit(link_to(buttons(), notches))
     expect own_titles(tab) == ["Buttons"] and wire_left(tab) == "308 mm" and own_stars(tab) == 2
     tab.click("Hint")
-    expect tab.texts(css(".stamp, .chalk-note"))
-      == ["Filled with 301 mm", "The best weave starts 1 → 4…"]
+    expect stamp(tab) == "Filled with 301 mm" and chalk(tab) == "The best weave starts 1 → 4…"
     expect tab.attribute("Notch 5", "aria-current") == "true" and tab.address() == "/"
   }
 }

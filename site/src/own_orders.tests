@@ -4,14 +4,15 @@ import ./helpers { buttons, draft_of, stack_of, three_sizes }
 import ./logbook { Logbook }
 import ./order_book { orders }
 import ./playing {
-  choose_order, choose_own, fill, open_with, own_stars, own_titles, pick_up, shake_out, status,
+  chalk, choose_order, choose_own, fill, open_with, own_stars, own_titles, shake_out, status,
   string_through, tally_rows, targets, title_in_hand, wire_count, wire_left,
 }
 import ./shelf { Shelf }
 
 with test_tabs
 
-fn open_buttons() -> BrowserTab {
+// The player has Three and then Buttons, which is in hand.
+fn open_second_of_two() -> BrowserTab {
   var shelf = Shelf()
   for design in [three_sizes(), buttons()] { shelf.add(design) }
   tab = open_with(shelf)
@@ -21,7 +22,7 @@ fn open_buttons() -> BrowserTab {
 
 test "own orders are listed oldest first, and are strung, undone and saved like the ten" {
   set_time_limit(120s)
-  tab = open_buttons()
+  tab = open_second_of_two()
   expect own_titles(tab) == ["Three", "Buttons"] and tab.count(css("nav button")) == 10
   expect tab.texts(css("[aria-current=true]:is(button)")) == ["Buttons"]
   expect tab.texts(css(".ticket li b")) == ["3 amber, 36 mm", "9 cobalt, 12 mm"]
@@ -35,7 +36,7 @@ test "own orders are listed oldest first, and are strung, undone and saved like 
 
 test "the first fill sets the best weave, which outlasts the wire" {
   set_time_limit(120s)
-  tab = open_buttons()
+  tab = open_second_of_two()
   expect wire_left(tab) == "400 mm" and targets(tab) == "" and tab.is_disabled("Hint")
   expect tab.is_disabled("Share")
   string_through(tab, [1, 4, 8])
@@ -55,17 +56,17 @@ test "the first fill sets the best weave, which outlasts the wire" {
   tab.reload()
   choose_own(tab, 2)
   for _ in 0..4 { tab.click("Hint") }
-  expect tab.texts(css(".chalk-note")) == ["The best weave goes 1 → 3 → 4 → 8 → 5."]
+  expect chalk(tab) == "The best weave goes 1 → 3 → 4 → 8 → 5."
   expect tab.count(css(".chalk")) == 4
 }
 
 test "a tie leaves the best weave, and less wire replaces it and says so" {
   set_time_limit(120s)
-  tab = open_buttons()
+  tab = open_second_of_two()
   _ = fill(tab, [1, 3, 4, 8, 5])
   expect fill(tab, [5, 8, 4, 3, 1]).ends_with("301 mm of wire. That matches the best weave known.")
   tab.click("Hint")
-  expect tab.texts(css(".chalk-note")) == ["The best weave starts 1 → 3…"]
+  expect chalk(tab) == "The best weave starts 1 → 3…"
 
   tab.click("Clear")
   string_through(tab, [1, 4, 8, 5])
@@ -73,7 +74,7 @@ test "a tie leaves the best weave, and less wire replaces it and says so" {
   expect becomes_true(30s, () => not tab.is_visible("Skip"))
   wait(1s)
   expect tab.is_visible("That beats the best weave known!") and tab.is_visible("Filled with 284 mm")
-  expect targets(tab) == "58 mm left, 116 mm left" and tab.texts(css(".chalk-note")) == [""]
+  expect targets(tab) == "58 mm left, 116 mm left" and chalk(tab) == ""
   shake_out(tab)
   expect tab.is_visible("That matches the best weave known.")
 }
@@ -83,7 +84,7 @@ test "the next order and the closing thanks go by the ten alone" {
   filled_count = each(0, 3, 10)
   var logbook = Logbook()
   for order in orders[..filled_count] { logbook.deliver(stack_of(order, order.best_weaves)) }
-  tab = open_buttons()
+  tab = open_second_of_two()
   tab.store(:local, "logbook", json.encode(logbook))
   _ = fill(tab, [1, 4, 8, 5])
   expect tab.is_visible("Every order is filled. Thank you!") == (filled_count == 10)
@@ -95,7 +96,7 @@ test "the next order and the closing thanks go by the ten alone" {
 
 test "two tabs add to an own order's wire, and share its best weave" {
   set_time_limit(120s)
-  first = open_buttons()
+  first = open_second_of_two()
   second = open_tab("/")
   string_through(first, [1, 3, 4])
   wait(1s)
@@ -110,7 +111,7 @@ test "two tabs add to an own order's wire, and share its best weave" {
 }
 
 test "a damaged shelf leaves the ten alone" {
-  tab = open_buttons()
+  tab = open_second_of_two()
   choose_order(tab, 1)
   string_through(tab, [1, 4])
   choose_own(tab, 2)

@@ -1,8 +1,8 @@
 import test_tabs { css, open_tab, role, wait }
 import ./helpers { buttons, full_shelf, three_sizes }
 import ./playing {
-  choose_own, fill, open_with, own_titles, pick_up, saves, shake_out, store_order, string_through,
-  targets, title_in_hand, wire_count, wire_left, write_order,
+  choose_own, delete_order, fill, open_with, own_titles, pick_up, saves, shake_out, stamp,
+  store_order, string_through, targets, title_in_hand, wire_count, wire_left, write_order,
 }
 import ./shelf { Shelf }
 
@@ -24,8 +24,7 @@ test "Delete asks first, and then takes the order from every tab with all that i
   tab.click("Cancel")
   expect title_in_hand(tab) == "7" and title_in_hand(second) == "7"
 
-  tab.click("Delete")
-  tab.click("Delete the order")
+  delete_order(tab)
   wait(1s)
   expect title_in_hand(tab) == first_title and title_in_hand(second) == first_title
   expect tab.is_focused(css(".ticket h2"))
@@ -35,7 +34,7 @@ test "Delete asks first, and then takes the order from every tab with all that i
 
   write_order(tab, buttons("7"))
   wait(1s)
-  expect wire_left(tab) == "400 mm" and tab.count(css(".stamp")) == 0 and targets(tab) == ""
+  expect wire_left(tab) == "400 mm" and stamp(tab) == "" and targets(tab) == ""
   expect own_titles(tab).last() == "7" and title_in_hand(second) == first_title
 }
 

@@ -1,8 +1,9 @@
 // Steps and questions that the page tests share.
 import json
-import test_tabs { BoundingBox, BrowserTab, css, open_blank_tab }
+import test_tabs { BoundingBox, BrowserTab, css, open_blank_tab, open_tab, role }
 import ./cabinet { Drawer }
 import ./design { Design, Draft }
+import ./helpers { buttons }
 import ./link
 import ./logbook { Entry }
 import ./order { Order }
@@ -63,6 +64,31 @@ pub fn write_order(tab: BrowserTab, draft: Draft) {
   tab.click("Write the order")
 }
 
+// Opens the page in a fresh browser, and writes Buttons.
+pub fn open_buttons() -> BrowserTab {
+  tab = open_tab("/")
+  tab.set_frame_rate(10)
+  write_order(tab, buttons())
+  tab
+}
+
+// Sends the spool's form, which may refuse what was typed.
+pub fn ask_for_spool(tab: BrowserTab, typed: Str) {
+  tab.click("Change spool")
+  tab.type("Spool in mm", typed)
+  tab.click("Use this spool")
+}
+
+pub fn change_spool(tab: BrowserTab, spool_mm: Int) {
+  ask_for_spool(tab, "{spool_mm}")
+  expect tab.count(role(:dialog)) == 0 and spool(tab).ends_with("out of {spool_mm}")
+}
+
+pub fn delete_order(tab: BrowserTab) {
+  tab.click("Delete")
+  tab.click("Delete the order")
+}
+
 // Copies the link to the order in hand, and returns all that follows its origin.
 pub fn share(tab: BrowserTab) -> Text {
   tab.click("Share")
@@ -93,6 +119,10 @@ pub fn choose_own(tab: BrowserTab, number: Int) {
 
 pub fn title_in_hand(tab: BrowserTab) -> Text { tab.texts(css(".ticket h2")).join(" ") }
 
+pub fn spool(tab: BrowserTab) -> Text { tab.texts(css(".spool .left")).join(" ") }
+pub fn stamp(tab: BrowserTab) -> Text { tab.texts(css(".stamp")).join(" ") }
+pub fn chalk(tab: BrowserTab) -> Text { tab.texts(css(".chalk-note")).join(" ") }
+
 // The stars that the list shows for the own order in hand.
 pub fn own_stars(tab: BrowserTab) -> Int {
   tab.count(css(".own-orders [aria-current=true] .earned"))
@@ -116,7 +146,9 @@ pub fn string_through(tab: BrowserTab, notches: [Int]) {
   for notch in notches { tab.press_in("Notch {notch}", "enter") }
 }
 
+// The first line under the hoop, and the smaller one below it.
 pub fn status(tab: BrowserTab) -> Text { tab.texts(css(".status-line p")).join(" ") }
+pub fn detail(tab: BrowserTab) -> Text { tab.texts(css(".status-line small")).join(" ") }
 
 pub fn wire_count(tab: BrowserTab) -> Int { tab.count(css(".hoop .wire")) }
 

@@ -1,8 +1,8 @@
 import test_tabs { BrowserTab, css, open_blank_tab, open_tab, role, wait }
 import ./helpers { buttons, full_shelf }
 import ./playing {
-  choose_order, choose_own, drawer_key, link_to, open_with, own_stars, own_titles, store_order,
-  string_through, targets, title_in_hand, wire_count, wire_left,
+  choose_order, choose_own, delete_order, drawer_key, link_to, open_with, own_stars, own_titles,
+  stamp, store_order, string_through, targets, title_in_hand, wire_count, wire_left,
 }
 
 with test_tabs
@@ -20,11 +20,6 @@ fn open_old_saves() -> BrowserTab {
   tab
 }
 
-fn delete_order(tab: BrowserTab) {
-  tab.click("Delete")
-  tab.click("Delete the order")
-}
-
 test "what an earlier version saved comes back in its place, and its links open" {
   set_time_limit(120s)
   tab = open_old_saves()
@@ -35,12 +30,12 @@ test "what an earlier version saved comes back in its place, and its links open"
   tab.reload()
   expect own_titles(tab) == ["Toggles", "Buttons", "Studs"] and wire_left(tab) == "300 mm"
   choose_own(tab, 2)
-  expect tab.texts(css(".stamp")) == ["Filled with 301 mm"] and own_stars(tab) == 2
+  expect stamp(tab) == "Filled with 301 mm" and own_stars(tab) == 2
   expect wire_left(tab) == "99 mm" and targets(tab) == "58 mm left, 116 mm left"
   choose_order(tab, 1)
   tab.click("Unpick")
   tab.reload()
-  expect tab.texts(css(".stamp")) == ["Filled with 361 mm"] and wire_left(tab) == "219 mm"
+  expect stamp(tab) == "Filled with 361 mm" and wire_left(tab) == "219 mm"
 }
 
 test "a deleted order stays deleted, and only an earlier version's leaves a drawer behind" {

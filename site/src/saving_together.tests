@@ -5,7 +5,8 @@ import json
 import test_tabs { BrowserTab, css, open_blank_tab }
 import ./helpers { buttons }
 import ./playing {
-  choose_order, choose_own, fill, link_to, own_titles, string_through, write_order,
+  change_spool, choose_order, choose_own, delete_order, fill, link_to, own_titles, string_through,
+  write_order,
 }
 import ./shelf { Shelf }
 
@@ -85,15 +86,8 @@ fn run(tab: BrowserTab, side: Side, errand: Errand) {
     :string => string_through(tab, [2, 5])
     :fill => expect fill(tab, [1, 3, 4, 8, 5]).starts_with("Order filled")
     :receive_better => tab.visit(link_to(buttons(side.title), [1, 4, 8, 5]))
-    :change_spool => {
-      tab.click("Change spool")
-      tab.type("Spool in mm", "500")
-      tab.click("Use this spool")
-    }
-    :delete => {
-      tab.click("Delete")
-      tab.click("Delete the order")
-    }
+    :change_spool => change_spool(tab, 500)
+    :delete => delete_order(tab)
   }
 }
 

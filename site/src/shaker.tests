@@ -1,6 +1,8 @@
 import test_tabs { css, open_blank_tab, open_tab, role, wait }
 import ./order_book { orders }
-import ./playing { choose_order, open_strung, pick_up, shake_out, string_through, tally_rows }
+import ./playing {
+  choose_order, open_strung, pick_up, shake_out, stamp, string_through, tally_rows,
+}
 
 with test_tabs
 
@@ -105,5 +107,5 @@ test "another tab's change calls a shake off, and the order isn't filled" {
   wait(1s)
   expect first.is_visible("Shake") and tally_rows(first).all(row => row.starts_with("– –"))
   wait(20s)
-  expect first.count(css(".stamp")) == 0 and second.count(css(".stamp")) == 0
+  expect stamp(first) == "" and stamp(second) == ""
 }

@@ -1,7 +1,7 @@
 import test_tabs { css, open_tab }
 import ./helpers { buttons, three_sizes }
 import ./playing {
-  fill, own_stars, own_titles, pick_up, shake_out, share, status, string_through, tally_rows,
+  chalk, fill, own_stars, own_titles, pick_up, shake_out, share, status, string_through, tally_rows,
   targets, title_in_hand, wire_count, write_order,
 }
 
@@ -41,6 +41,6 @@ test "the link to a stack gives a hint for each sieve" {
   for level, start in ["8 → 5", "7 → 8"] {
     pick_up(friend, level)
     friend.click("Hint")
-    expect friend.texts(css(".chalk-note")) == ["The best weave starts {start}…"]
+    expect chalk(friend) == "The best weave starts {start}…"
   }
 }

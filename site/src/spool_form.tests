@@ -3,9 +3,10 @@ import test_tabs { BrowserTab, css, open_tab, role, wait }
 import ./cabinet { Drawer }
 import ./helpers { buttons, full_shelf, three_sizes }
 import ./playing {
-  bead_places, choose_order, choose_own, complaints, drawer_key, fill, link_to, open_with,
-  own_stars, own_titles, pick_up, saves, shake_out, share, status, store_order, string_through,
-  targets, title_in_hand, wire_count, wire_left, write_order,
+  ask_for_spool, bead_places, chalk, change_spool, choose_order, choose_own, complaints, drawer_key,
+  fill, link_to, open_buttons, open_with, own_stars, own_titles, pick_up, saves, shake_out, share,
+  spool, stamp, status, store_order, string_through, targets, title_in_hand, wire_count, wire_left,
+  write_order,
 }
 import ./shelf { Shelf }
 
@@ -13,28 +14,10 @@ with test_tabs
 
 const out_of_range = "The spool must be a whole number of millimeters from 200 to 3000."
 
-fn open_buttons() -> BrowserTab {
-  tab = open_tab("/")
-  tab.set_frame_rate(10)
-  write_order(tab, buttons())
-  tab
-}
-
-fn ask_for(tab: BrowserTab, typed: Str) {
-  tab.click("Change spool")
-  tab.type("Spool in mm", typed)
-  tab.click("Use this spool")
-}
-
-fn change_spool(tab: BrowserTab, spool_mm: Int) {
-  ask_for(tab, "{spool_mm}")
-  expect tab.count(role(:dialog)) == 0 and spool(tab).ends_with("out of {spool_mm}")
-}
-
 // Checks that this is refused with nothing changed, and returns what the page said.
 fn refusal_of(tab: BrowserTab, typed: Str) -> Text {
   before = (saves(tab), spool(tab))
-  ask_for(tab, typed)
+  ask_for_spool(tab, typed)
   complaint = complaints(tab).join(" ")
   expect tab.value("Spool in mm") == typed and tab.is_focused("Spool in mm")
   tab.click("Cancel")
@@ -47,10 +30,6 @@ fn orders_saved(tab: BrowserTab) -> Text { saves(tab).filter_map(save => save.1)
 fn drawer_of_buttons(tab: BrowserTab) -> Drawer {
   json.decode<Drawer>(tab.stored(:local, drawer_key(buttons())) else "")
 }
-
-fn spool(tab: BrowserTab) -> Text { tab.texts(css(".spool .left")).join(" ") }
-fn stamp(tab: BrowserTab) -> Text { tab.texts(css(".stamp")).join(" ") }
-fn chalk(tab: BrowserTab) -> Text { tab.texts(css(".chalk-note")).join(" ") }
 
 test "an order keeps all that it had on a shorter spool, and a longer one lets the wire go on" {
   set_time_limit(120s)
@@ -304,7 +283,7 @@ test "a tab that slept changes a spool by what's saved now" {
   tab.hide()
   store_order(tab, buttons(), shelf, is_heard: false)
   tab.show()
-  ask_for(tab, "{spool_mm}")
+  ask_for_spool(tab, "{spool_mm}")
   if missed != :more_wire {
     expect title_in_hand(tab) == "The baker's curtain" and tab.count(role(:dialog)) == 0
     expect tab.has_text(css("body"), "This order has been changed or deleted in another tab.")
@@ -361,7 +340,7 @@ test "the three buttons and the form fit a phone" {
   tab.resize(340, 700)
   expect tab.bounding_box("Change spool").y == tab.bounding_box("Delete").y
   expect not tab.overflows_horizontally(css(".ticket"))
-  ask_for(tab, "199")
+  ask_for_spool(tab, "199")
   form = tab.bounding_box(css("dialog"))
   expect form.x >= 0.0 and form.x + form.width <= 340.0 and form.y + form.height <= 700.0
   expect not tab.overflows_horizontally(css("dialog"))

@@ -3,12 +3,11 @@ import test_tabs { BrowserTab, css, open_blank_tab, open_tab, role, wait }
 import ./helpers { stack_of }
 import ./logbook { Logbook }
 import ./playing {
-  bead_places, choose_order, shake_out, status, string_through, tally_rows, wire_left,
+  bead_places, choose_order, detail, shake_out, stamp, status, string_through, tally_rows,
+  wire_left,
 }
 
 with test_tabs
-
-fn detail(tab: BrowserTab) -> Text { tab.texts(css(".status-line small")).join(" ") }
 
 fn stars(tab: BrowserTab, within: Str) -> Text? {
   tab.attribute(css("{within} .stars"), "aria-label")
@@ -22,7 +21,7 @@ test "a sound sieve fills the order when its shake ends, and earns stars that la
   expect detail(tab) == "8 holes, the widest 33.3 mm. Give it a shake."
   tab.click("Shake")
   wait(1s)
-  expect tab.count(css(".stamp")) == 0
+  expect stamp(tab) == ""
   wait(9s)
   expect status(tab) == "Order filled with 400 mm of wire."
   expect detail(tab) == "It can be done with 39 mm less." and stars(tab, ".award") == "2 stars"
@@ -39,7 +38,7 @@ test "the best record stands when the order is filled again with more wire" {
   string_through(tab, [2])
   shake_out(tab)
   expect stars(tab, ".award") == "1 star" and stars(tab, "nav .filled") == "3 stars"
-  expect tab.texts(css(".stamp")) == ["Filled with 361 mm"]
+  expect stamp(tab) == "Filled with 361 mm"
 }
 
 test "a lucky shake doesn't fill the order" {
@@ -57,7 +56,7 @@ test "a lucky shake doesn't fill the order" {
 
   // Mending the leak isn't enough either, until the new sieve has been shaken.
   string_through(tab, [4])
-  expect detail(tab).ends_with("Give it a shake.") and tab.count(css(".stamp")) == 0
+  expect detail(tab).ends_with("Give it a shake.") and stamp(tab) == ""
 }
 
 test "a stack isn't done until both of its sieves are" {
@@ -66,8 +65,7 @@ test "a stack isn't done until both of its sieves are" {
   string_through(tab, [8, 5, 1, 4])
   expect detail(tab).ends_with("Now see to the lower sieve.")
   shake_out(tab)
-  expect status(tab) == "4 jade beads fell through the lower sieve."
-    and tab.count(css(".stamp")) == 0
+  expect status(tab) == "4 jade beads fell through the lower sieve." and stamp(tab) == ""
 }
 
 test "a sieve that's too tight holds everything, and doesn't fill the order" {
@@ -77,7 +75,7 @@ test "a sieve that's too tight holds everything, and doesn't fill the order" {
   expect status(tab) == "Too tight: no hole lets the 25 mm aqua through."
   shake_out(tab)
   expect status(tab) == "The sieve is too tight for the aqua to fall."
-  expect tally_rows(tab) == ["4 0 4", "4 0 4"] and tab.count(css(".stamp")) == 0
+  expect tally_rows(tab) == ["4 0 4", "4 0 4"] and stamp(tab) == ""
 }
 
 test "the last order to be filled ends the game" {
