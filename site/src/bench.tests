@@ -1,5 +1,6 @@
 import test_tabs { css, open_tab, role, wait }
-import ./playing { choose_order, open_strung, status, string_through, wire_count, wire_left }
+import ./playing { choose_order, status, string_through, wire_count, wire_left }
+import ./seeds { open_strung }
 
 with test_tabs
 
@@ -49,7 +50,7 @@ test "two tabs add to the same wire" {
 
 // A tab that's frozen, or in the back/forward cache, doesn't hear of other tabs' saves.
 test "a tab that slept doesn't wipe out the sieve that another has strung since" {
-  tab = open_strung(orders[6], [[0], []])
+  tab = open_strung(orders[6], [[1], []])
   string_through(tab, [5])
   tab.hide()
   tab.store(:local, "logbook/loom", `{"weaves":[[0,4],[0,3,6]]}`, is_heard: false)
@@ -66,14 +67,11 @@ test "a tab that slept doesn't wipe out the sieve that another has strung since"
 
 test "a damaged save can't break the page or overdraw the spool" {
   tab = open_tab("/")
-  tab.store(
-    :local,
-    "logbook",
-    `{"entries":{"curtain":{"weaves":[[0,3,1,4,2,5,0,99]]}},"last_opened":"?"}`,
-  )
+  tab.store(:local, "logbook/curtain", `{"weaves":[[0,3,1,4,2,5,0,99]]}`)
+  tab.store(:local, "last_opened", "?")
   tab.reload()
   expect wire_count(tab) == 5 and wire_left(tab) == "6 mm"
-  tab.store(:local, "logbook", "not JSON")
+  tab.store(:local, "logbook/curtain", "not JSON")
   tab.reload()
   expect wire_count(tab) == 0
 }

@@ -1,6 +1,7 @@
 import test_tabs { css, open_tab }
 import ./order_book { orders }
-import ./playing { chalk, choose_order, open_strung, shake_out, string_through, wire_count }
+import ./playing { chalk, choose_order, shake_out, string_through, wire_count }
+import ./seeds { open_strung }
 
 with test_tabs
 
@@ -41,7 +42,7 @@ test "Hint chalks in a stretch after a shake has failed" {
 // This weave has none of the best one's first stretches, so each that's named needs its chalk.
 test "the chalk shows each stretch that the hint names, except while the beads are moving" {
   set_time_limit(120s)
-  tab = open_strung(orders[0], [[1, 4]])
+  tab = open_strung(orders[0], [[2, 5]])
   var hint_count = 0
   for key in [each("h", "s"), each("h", "s"), each("h", "s", "e"), "h"] {
     tab.press(key)

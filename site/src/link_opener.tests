@@ -2,9 +2,10 @@ import test_tabs { BrowserTab, css, open_tab, wait }
 import ./design { Draft }
 import ./helpers { buttons, draft_of, full_shelf }
 import ./playing {
-  chalk, choose_order, delete_order, fill, link_to, open_buttons, open_with, own_stars, own_titles,
-  saves, stamp, string_through, targets, title_in_hand, wire_count, wire_left, write_order,
+  chalk, choose_order, delete_order, fill, link_to, open_buttons, own_stars, own_titles, saves,
+  stamp, string_through, targets, title_in_hand, wire_count, wire_left, write_order,
 }
+import ./seeds { open_with }
 
 with test_tabs
 

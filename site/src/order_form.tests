@@ -2,9 +2,10 @@ import test_tabs { BrowserTab, css, open_tab, role }
 import ./design { Draft }
 import ./helpers { buttons, draft_of, full_shelf, three_sizes }
 import ./playing {
-  choose_order, complaints, draw_up, fill, open_with, own_titles, status, string_through,
-  tally_rows, title_in_hand, wire_count, wire_left, write_order,
+  choose_order, complaints, draw_up, fill, own_titles, status, string_through, tally_rows,
+  title_in_hand, wire_count, wire_left, write_order,
 }
+import ./seeds { Write, open_with }
 
 with test_tabs
 

@@ -1,12 +1,11 @@
-import json
 import test_tabs { BrowserTab, becomes_true, css, open_tab, wait }
-import ./helpers { buttons, draft_of, stack_of, three_sizes }
-import ./logbook { Logbook }
+import ./helpers { buttons, three_sizes }
 import ./order_book { orders }
 import ./playing {
-  chalk, choose_order, choose_own, fill, open_with, own_stars, own_titles, shake_out, status,
-  string_through, tally_rows, targets, title_in_hand, wire_count, wire_left,
+  chalk, choose_order, choose_own, fill, own_stars, own_titles, shake_out, status, string_through,
+  tally_rows, targets, title_in_hand, wire_count, wire_left,
 }
+import ./seeds { drawer_key, open_with, store_filled }
 import ./shelf { Shelf }
 
 with test_tabs
@@ -82,10 +81,8 @@ test "a tie leaves the best weave, and less wire replaces it and says so" {
 test "the next order and the closing thanks go by the ten alone" {
   set_time_limit(120s)
   filled_count = each(0, 3, 10)
-  var logbook = Logbook()
-  for order in orders[..filled_count] { logbook.deliver(stack_of(order, order.best_weaves)) }
   tab = open_second_of_two()
-  tab.store(:local, "logbook", json.encode(logbook))
+  store_filled(tab, orders[..filled_count])
   _ = fill(tab, [1, 4, 8, 5])
   expect tab.is_visible("Every order is filled. Thank you!") == (filled_count == 10)
   if orders.get(filled_count) is some(next) {
@@ -110,12 +107,12 @@ test "two tabs add to an own order's wire, and share its best weave" {
   expect targets(first) == "58 mm left, 116 mm left" and first.is_visible("Filled with 284 mm")
 }
 
-test "a damaged shelf leaves the ten alone" {
+test "a damaged own order leaves the ten alone" {
   tab = open_second_of_two()
   choose_order(tab, 1)
   string_through(tab, [1, 4])
   choose_own(tab, 2)
-  tab.store(:local, "shelf", "not JSON")
+  tab.store(:local, drawer_key(buttons()), "not JSON")
   tab.reload()
-  expect own_titles(tab).is_empty() and wire_left(tab) == "380 mm"
+  expect own_titles(tab) == ["Three"] and wire_left(tab) == "380 mm"
 }

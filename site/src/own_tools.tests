@@ -1,9 +1,10 @@
 import test_tabs { css, open_tab, role, wait }
 import ./helpers { buttons, full_shelf, three_sizes }
 import ./playing {
-  choose_own, delete_order, fill, open_with, own_titles, pick_up, saves, shake_out, stamp,
-  store_order, string_through, targets, title_in_hand, wire_count, wire_left, write_order,
+  choose_own, delete_order, fill, own_titles, pick_up, saves, shake_out, stamp, string_through,
+  targets, title_in_hand, wire_count, wire_left, write_order,
 }
+import ./seeds { open_with, store_order }
 import ./shelf { Shelf }
 
 with test_tabs

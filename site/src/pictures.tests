@@ -3,7 +3,8 @@
 import test_tabs { css }
 import ./helpers { stack_of }
 import ./order_book { orders }
-import ./playing { open_strung, pick_up, shake_out, status, tally_rows, wire_count }
+import ./playing { pick_up, shake_out, status, tally_rows, wire_count }
+import ./seeds { as_saved, best_weaves_of, open_strung }
 
 with test_tabs
 
@@ -12,11 +13,11 @@ fn in_mm(steps: Int) -> Text { "{F64(steps) / 100.0}" }
 test "the sieve in hand shows its own wire and holes, judged by its own two sizes" {
   set_time_limit(120s)
   (order, level) = (orders[each(6, 9)], each(0, 1))
-  weaves = order.best_weaves.map(weave => weave[..weave.size - 1].list())
+  weaves = best_weaves_of(order).map(weave => weave[..weave.size - 1].list())
   tab = open_strung(order, weaves)
   pick_up(tab, level)
 
-  sieve = stack_of(order, weaves).sieves[level]
+  sieve = stack_of(order, as_saved(weaves)).sieves[level]
   expect wire_count(tab) == sieve.wires.size
   for wire in sieve.wires {
     path = "M {in_mm(wire.from.x)} {in_mm(wire.from.y)} L {in_mm(wire.to.x)} {in_mm(wire.to.y)}"
@@ -47,7 +48,7 @@ test "the sieve in hand shows its own wire and holes, judged by its own two size
 
 test "each sieve shows the beads that it holds at their true size, and those that fell through it" {
   set_time_limit(120s)
-  tab = open_strung(orders[6], orders[6].best_weaves)
+  tab = open_strung(orders[6], best_weaves_of(orders[6]))
   shake_out(tab)
   expect tab.count(css(".hoop.filled")) == 1
   for level, (radius, held, fallen) in [(16.0, 2, 16), (11.5, 4, 12)] {
@@ -65,7 +66,7 @@ test "each sieve shows the beads that it holds at their true size, and those tha
 // Its wires from notch 3 to 8 and from 6 to 9 leave room for a circle of 22.004 mm.
 test "a hole that's a hair wider than the bead is flagged, and the order isn't filled" {
   set_time_limit(120s)
-  tab = open_strung(orders[8], [orders[8].best_weaves[0], [6, 2, 7, 5, 8, 3, 0, 5, 3]])
+  tab = open_strung(orders[8], [best_weaves_of(orders[8])[0], [7, 3, 8, 6, 9, 4, 1, 6, 4]])
   pick_up(tab, 1)
   expect status(tab) == "1 hole would leak the 22 mm amber."
   shake_out(tab)

@@ -1,46 +1,8 @@
-// Steps and questions that the page tests share.
-import json
+// Steps and questions that the page tests share. Notches are numbered from 1, as on the page.
 import test_tabs { BoundingBox, BrowserTab, css, open_blank_tab, open_tab, role }
-import ./cabinet { Drawer }
-import ./design { Design, Draft }
+import ./design { Draft }
 import ./helpers { buttons }
 import ./link
-import ./logbook { Entry }
-import ./order { Order }
-import ./shelf { Shelf }
-
-// Opens the page as if this order had been left with these weaves on its hoops.
-pub fn open_strung(
-  order: Order,
-  weaves: [List<Int>],
-  wants_less_motion: Bool = false,
-) -> BrowserTab {
-  tab = open_blank_tab()
-  if wants_less_motion { tab.set_reduced_motion(true) }
-  tab.set_frame_rate(10)
-  tab.store(:local, "logbook/{order.id}", json.encode(Entry { weaves }))
-  tab.store(:local, "last_opened", order.id)
-  tab.visit("/")
-  tab
-}
-
-// Opens the page on order 1, for a player who saved these own orders with an earlier version.
-pub fn open_with(shelf: Shelf) -> BrowserTab {
-  tab = open_blank_tab()
-  tab.set_frame_rate(10)
-  tab.store(:local, "shelf", json.encode(shelf))
-  tab.visit("/")
-  tab
-}
-
-// Saves this shelf's one order, or its lack of one, as another tab would in the drawer of `first`.
-pub fn store_order(tab: BrowserTab, first: Design, shelf: Shelf, is_heard: Bool = true) {
-  drawer = Drawer { order: shelf.own_orders().first() }
-  tab.store(:local, drawer_key(first), json.encode(drawer), is_heard: is_heard)
-}
-
-// Where an order is saved, given the design that it started with.
-pub fn drawer_key(first: Design) -> Text { "shelf/{json.encode(first)}" }
 
 // Opens the form and fills it in, without sending it.
 pub fn draw_up(tab: BrowserTab, draft: Draft) {
@@ -99,7 +61,6 @@ pub fn share(tab: BrowserTab) -> Text {
   "/#{address.cut_text("/#").1 else panic("the link has no fragment")}"
 }
 
-// The notches are numbered as on the page.
 pub fn link_to(order: Draft, notches: [Int]) -> Text {
   "/#{link.fragment_for(order, [notches.map(notch => notch - 1)])}"
 }
@@ -140,8 +101,8 @@ pub fn fill(tab: BrowserTab, notches: [Int]) -> Text {
   tab.texts(css(".status-line p, .status-line small")).join(" ")
 }
 
-// Ties the wire to these notches, by the numbers that the page shows. It uses the keyboard, since a
-// test that points at the hoop has to run in Chromium, which is slower.
+// This uses the keyboard, since a test that points at the hoop has to run in Chromium, which is
+// slower.
 pub fn string_through(tab: BrowserTab, notches: [Int]) {
   for notch in notches { tab.press_in("Notch {notch}", "enter") }
 }

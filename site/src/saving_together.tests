@@ -2,12 +2,13 @@
 // seen the other's change. Here each works in a browser of its own, and then their writes are put
 // together key by key, as one browser would.
 import json
-import test_tabs { BrowserTab, css, open_blank_tab }
+import test_tabs { BrowserTab, css }
 import ./helpers { buttons }
 import ./playing {
   change_spool, choose_order, choose_own, delete_order, fill, link_to, own_titles, string_through,
   write_order,
 }
+import ./seeds { Write, drawers_of, open_after }
 import ./shelf { Shelf }
 
 with test_tabs
@@ -30,44 +31,41 @@ type Errand =
   | change_spool
   | delete
 
-// A key, and its text or none if it was removed.
-type Write = (Text, Text?)
-
 test "tabs that work on different orders at the same moment keep all of it" {
   set_time_limit(120s)
-  errand = each(Errand.all)
   others = each(Errand.all.filter(other => other != :delete), [Errand.delete].list())
-  (left_writes, left_work) = work_alone(:left, [errand])
-  (right_writes, right_work) = work_alone(:right, others)
+  expect_both_kept(drawers_of(first_shelf()), [each(Errand.all)], others)
+}
+
+test "they keep it too if the earlier version saved both orders under one key" {
+  set_time_limit(120s)
+  errands = each([Errand.string, :fill, :receive_better, :change_spool].list(), [:delete])
+  expect_both_kept([("shelf", json.encode(first_shelf()))], errands, errands)
+}
+
+fn first_shelf() -> Shelf {
+  var shelf = Shelf()
+  for side in Side.all { shelf.add(buttons(side.title)) }
+  shelf
+}
+
+fn expect_both_kept(start: [Write], left_errands: [Errand], right_errands: [Errand]) {
+  (left_writes, left_work) = work_alone(start, :left, left_errands)
+  (right_writes, right_work) = work_alone(start, :right, right_errands)
   for turn, writes in [left_writes + right_writes, right_writes + left_writes] {
-    tab = open_after(writes, "both {turn}")
+    tab = open_after(start + writes, browser: "both {turn}")
     expect work_of(tab, :left) == left_work and work_of(tab, :right) == right_work
   }
 }
 
-fn first_shelf() -> Text {
-  var shelf = Shelf()
-  for side in Side.all { shelf.add(buttons(side.title)) }
-  json.encode(shelf)
-}
-
-fn open_after(writes: [Write], browser: Str) -> BrowserTab {
-  tab = open_blank_tab(browser: browser)
-  tab.set_frame_rate(10)
-  tab.store(:local, "shelf", first_shelf())
-  for (key, text) in writes { tab.store(:local, key, text) }
-  tab.visit("/")
-  tab
-}
-
 // Returns what these errands wrote, and the work that they left.
-fn work_alone(side: Side, errands: [Errand]) -> (List<Write>, List<Text>) {
-  tab = open_after([], side.name)
+fn work_alone(start: [Write], side: Side, errands: [Errand]) -> (List<Write>, List<Text>) {
+  tab = open_after(start, browser: side.name)
   for errand in errands { run(tab, side, errand) }
   var writes = List<Write>()
-  for key in Set.of(tab.stored_keys(:local) + ["shelf"]) {
-    text = tab.stored(:local, key)
-    if text != first_shelf() { writes.push((key, text)) }
+  for key in Set.of(tab.stored_keys(:local) + start.map(write => write.0)) {
+    write = (copy key, tab.stored(:local, key))
+    if not start.has(write) { writes.push(write) }
   }
 
   (writes, work_of(tab, side))

@@ -4,9 +4,8 @@ import test_tabs { BrowserTab, becomes_true, css, wait }
 import ./job { Job }
 import ./logbook { Entry }
 import ./order_book { orders }
-import ./playing {
-  bead_places, open_strung, status, string_through, tally_rows, wire_count, wire_left,
-}
+import ./playing { bead_places, status, string_through, tally_rows, wire_count, wire_left }
+import ./seeds { as_saved, open_strung }
 import ./sieve { Finding, Sieve, judge_stack }
 import ./strand { Refusal }
 import ./wording
@@ -15,16 +14,17 @@ with test_tabs
 
 // A session starts from one of these, so that a refusal and each kind of result are close at hand.
 table Opening | order: Size | weaves: List<List<Int>> {
-  sound       | 0           | [[0, 2, 4, 0, 3, 1]]
-  leaky       | 0           | [[0, 2, 4, 0]]
-  too_tight   | 4           | [[7, 6, 3, 8, 5, 4, 9, 2, 0]]
-  sound_stack | 6           | [[3, 7, 4, 0, 3], [6, 7, 3, 8, 5, 3, 0, 5, 2, 1]]
-  leaky_stack | 6           | [[3, 7, 4, 0, 3], [0, 3, 6, 0]]
+  sound       | 0           | [[1, 3, 5, 1, 4, 2]]
+  leaky       | 0           | [[1, 3, 5, 1]]
+  too_tight   | 4           | [[8, 7, 4, 9, 6, 5, 10, 3, 1]]
+  sound_stack | 6           | [[4, 8, 5, 1, 4], [7, 8, 4, 9, 6, 4, 1, 6, 3, 2]]
+  leaky_stack | 6           | [[4, 8, 5, 1, 4], [1, 4, 7, 1]]
 }
 
 test "each opening is what its name says" {
-  findings =
-    Opening.all.map(opening => findings_of(Job.restore(orders[opening.order], opening.weaves)))
+  findings = Opening.all.map(
+    opening => findings_of(Job.restore(orders[opening.order], as_saved(opening.weaves)))
+  )
   expect findings == [[:sound], [:leaks(1)], [:too_tight], [:sound, :sound], [:sound, :leaks(4)]]
 }
 

@@ -1,8 +1,7 @@
 import test_tabs { css, open_blank_tab, open_tab, role, wait }
 import ./order_book { orders }
-import ./playing {
-  choose_order, open_strung, pick_up, shake_out, stamp, string_through, tally_rows,
-}
+import ./playing { choose_order, pick_up, shake_out, stamp, string_through, tally_rows }
+import ./seeds { best_weaves_of, open_strung }
 
 with test_tabs
 
@@ -97,7 +96,7 @@ test "the side view draws each sieve with its own wire" {
 // The change is to the sieve that's out of sight, and Other end leaves even its length as it was.
 test "another tab's change calls a shake off, and the order isn't filled" {
   set_time_limit(120s)
-  first = open_strung(orders[6], orders[6].best_weaves)
+  first = open_strung(orders[6], best_weaves_of(orders[6]))
   second = open_tab("/")
   pick_up(second, 1)
   first.click("Shake")

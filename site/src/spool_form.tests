@@ -3,11 +3,11 @@ import test_tabs { BrowserTab, css, open_tab, role, wait }
 import ./cabinet { Drawer }
 import ./helpers { buttons, full_shelf, three_sizes }
 import ./playing {
-  ask_for_spool, bead_places, chalk, change_spool, choose_order, choose_own, complaints, drawer_key,
-  fill, link_to, open_buttons, open_with, own_stars, own_titles, pick_up, saves, shake_out, share,
-  spool, stamp, status, store_order, string_through, targets, title_in_hand, wire_count, wire_left,
-  write_order,
+  ask_for_spool, bead_places, chalk, change_spool, choose_order, choose_own, complaints, fill,
+  link_to, open_buttons, own_stars, own_titles, pick_up, saves, shake_out, share, spool, stamp,
+  status, string_through, targets, title_in_hand, wire_count, wire_left, write_order,
 }
+import ./seeds { drawer_key, open_with, store_order }
 import ./shelf { Shelf }
 
 with test_tabs
@@ -28,7 +28,7 @@ fn refusal_of(tab: BrowserTab, typed: Str) -> Text {
 fn orders_saved(tab: BrowserTab) -> Text { saves(tab).filter_map(save => save.1).join(" ") }
 
 fn drawer_of_buttons(tab: BrowserTab) -> Drawer {
-  json.decode<Drawer>(tab.stored(:local, drawer_key(buttons())) else "")
+  json.decode<Drawer>(tab.stored(:local, drawer_key(buttons())) else return Drawer {})
 }
 
 test "an order keeps all that it had on a shorter spool, and a longer one lets the wire go on" {

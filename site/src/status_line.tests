@@ -1,11 +1,9 @@
-import json
 import test_tabs { BrowserTab, css, open_blank_tab, open_tab, role, wait }
-import ./helpers { stack_of }
-import ./logbook { Logbook }
 import ./playing {
   bead_places, choose_order, detail, shake_out, stamp, status, string_through, tally_rows,
   wire_left,
 }
+import ./seeds { store_filled }
 
 with test_tabs
 
@@ -79,10 +77,8 @@ test "a sieve that's too tight holds everything, and doesn't fill the order" {
 }
 
 test "the last order to be filled ends the game" {
-  var logbook = Logbook()
-  for order in orders[1..] { logbook.deliver(stack_of(order, order.best_weaves)) }
   tab = open_tab("/")
-  tab.store(:local, "logbook", json.encode(logbook))
+  store_filled(tab, orders[1..])
   string_through(tab, [1, 3, 5, 1, 4])
   shake_out(tab)
   expect tab.is_visible("Every order is filled. Thank you!") and not tab.is_visible("Next order")

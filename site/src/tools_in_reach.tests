@@ -2,7 +2,8 @@
 import test_tabs { BrowserTab, css, wait }
 import ./helpers { full_shelf }
 import ./order_book { orders }
-import ./playing { choose_order, fill, open_with, status, string_through }
+import ./playing { choose_order, fill, status, string_through }
+import ./seeds { open_with }
 import ./shelf { Shelf }
 
 with test_tabs
