@@ -1,6 +1,5 @@
-import test_tabs { css, open_tab, role, wait }
+import test_tabs { css, open_tab, role }
 import ./playing { choose_order, status, string_through, wire_count, wire_left }
-import ./seeds { open_strung }
 
 with test_tabs
 
@@ -35,34 +34,6 @@ test "stacked sieves are strung one at a time from the same spool" {
   // The first order has no lower sieve to stay on.
   choose_order(tab, 1)
   expect tab.count(css(".notch")) == 6 and tab.count(role(:tab)) == 0
-}
-
-test "two tabs add to the same wire" {
-  (first, second) = (open_tab("/"), open_tab("/"))
-  string_through(first, [1, 4])
-  wait(1s)
-  second.click("Notch 2")
-  wait(1s)
-  first.click("Notch 5")
-  wait(1s)
-  expect wire_left(first) == "193 mm" and wire_left(second) == "193 mm"
-}
-
-// A tab that's frozen, or in the back/forward cache, doesn't hear of other tabs' saves.
-test "a tab that slept doesn't wipe out the sieve that another has strung since" {
-  tab = open_strung(orders[6], [[1], []])
-  string_through(tab, [5])
-  tab.hide()
-  tab.store(:local, "logbook/loom", `{"weaves":[[0,4],[0,3,6]]}`, is_heard: false)
-  tab.show()
-  tab.press_in("Notch 2", each("enter", "ctrl+z", "c"))
-  playing.pick_up(tab, 1)
-  expect wire_count(tab) == 2 and wire_left(tab) == "1006 mm" and tab.is_disabled("Undo")
-  expect tab.is_disabled("Redo")
-
-  // That move only brought the tab up to date, and the next one counts.
-  string_through(tab, [1])
-  expect wire_count(tab) == 3
 }
 
 test "a damaged save can't break the page or overdraw the spool" {

@@ -1,4 +1,4 @@
-import test_tabs { BrowserTab, css, open_tab, role, wait }
+import test_tabs { BrowserTab, open_tab, role, wait }
 import ./helpers { buttons }
 import ./playing {
   choose_order, choose_own, delete_order, own_stars, own_titles, saves, stamp, string_through,

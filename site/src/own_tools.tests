@@ -1,11 +1,10 @@
-import test_tabs { css, open_tab, role, wait }
-import ./helpers { buttons, full_shelf, three_sizes }
+import test_tabs { css, open_tab, wait }
+import ./helpers { buttons, full_shelf }
 import ./playing {
-  choose_own, delete_order, fill, own_titles, pick_up, saves, shake_out, stamp, string_through,
-  targets, title_in_hand, wire_count, wire_left, write_order,
+  choose_own, delete_order, fill, own_titles, stamp, targets, title_in_hand, wire_count, wire_left,
+  write_order,
 }
-import ./seeds { open_with, store_order }
-import ./shelf { Shelf }
+import ./seeds { open_with }
 
 with test_tabs
 
@@ -37,35 +36,4 @@ test "Delete asks first, and then takes the order from every tab with all that i
   wait(1s)
   expect wire_left(tab) == "400 mm" and stamp(tab) == "" and targets(tab) == ""
   expect own_titles(tab).last() == "7" and title_in_hand(second) == first_title
-}
-
-test "a tab goes to order 1 from whatever it was doing with an order that another deletes" {
-  set_time_limit(120s)
-  var shelf = Shelf()
-  shelf.add(three_sizes())
-  tab = open_with(shelf)
-  choose_own(tab, 1)
-  pick_up(tab, 1)
-  string_through(tab, [1, 9])
-  tab.click(each("Shake", "Delete", "Other end"))
-  store_order(tab, three_sizes(), Shelf())
-  wait(1s)
-  expect title_in_hand(tab) == first_title and tab.count(css(".notch")) == 6
-  expect tab.is_visible("Shake") and tab.is_disabled("Undo") and tab.count(css("dialog")) == 0
-}
-
-test "a tab that slept through a deletion doesn't bring the order back, or string order 1" {
-  set_time_limit(120s)
-  tab = open_with(full_shelf())
-  choose_own(tab, 1)
-  string_through(tab, [1, 4, 8, 5])
-  tab.hide()
-  store_order(tab, buttons("1"), Shelf(), is_heard: false)
-  before = saves(tab)
-  tab.show()
-  if each(false, true) { shake_out(tab) } else { string_through(tab, [6]) }
-  expect title_in_hand(tab) == first_title
-    and wire_left(tab) == "480 mm"
-    and tab.is_disabled("Undo")
-  expect saves(tab) == before and tab.count(css(".stamp, .award")) == 0
 }

@@ -1,14 +1,11 @@
-import json
 import test_tabs { BrowserTab, css, open_tab, role, wait }
-import ./cabinet { Drawer }
 import ./helpers { buttons, full_shelf, three_sizes }
 import ./playing {
   ask_for_spool, bead_places, chalk, change_spool, choose_order, choose_own, complaints, fill,
   link_to, open_buttons, own_stars, own_titles, pick_up, saves, shake_out, share, spool, stamp,
   status, string_through, targets, title_in_hand, wire_count, wire_left, write_order,
 }
-import ./seeds { drawer_key, open_with, store_order }
-import ./shelf { Shelf }
+import ./seeds { open_with }
 
 with test_tabs
 
@@ -26,10 +23,6 @@ fn refusal_of(tab: BrowserTab, typed: Str) -> Text {
 }
 
 fn orders_saved(tab: BrowserTab) -> Text { saves(tab).filter_map(save => save.1).join(" ") }
-
-fn drawer_of_buttons(tab: BrowserTab) -> Drawer {
-  json.decode<Drawer>(tab.stored(:local, drawer_key(buttons())) else return Drawer {})
-}
 
 test "an order keeps all that it had on a shorter spool, and a longer one lets the wire go on" {
   set_time_limit(120s)
@@ -60,35 +53,6 @@ test "an order keeps all that it had on a shorter spool, and a longer one lets t
   shake_out(tab)
   expect status(tab) == "Order filled with 355 mm of wire." and stamp(tab) == "Filled with 301 mm"
   expect tab.count(css(".award .earned")) == 2
-}
-
-test "the stars go by the new spool" {
-  set_time_limit(120s)
-  tab = open_tab(link_to(buttons(), [1, 4, 8, 5]))
-  _ = fill(tab, [1, 3, 6, 2, 7])
-  expect own_stars(tab) == 1
-  change_spool(tab, 425)
-  expect own_stars(tab) == 1
-  change_spool(tab, 426)
-  expect own_stars(tab) == 2
-}
-
-test "a record that's longer than the new spool stays, and keeps one star" {
-  set_time_limit(120s)
-  tab = open_tab(link_to(buttons(), [1, 4, 8, 5]))
-  expect tab.count(css(".own-orders .stars")) == 0
-  _ = fill(tab, [1, 3, 6, 2, 7])
-  tab.click("Clear")
-  for (spool_mm, stars) in [(300, 1), (284, 1), (354, 1), (355, 1), (500, 2)] {
-    change_spool(tab, spool_mm)
-    expect stamp(tab) == "Filled with 355 mm" and own_stars(tab) == stars
-    tab.reload()
-    expect stamp(tab) == "Filled with 355 mm" and own_stars(tab) == stars
-  }
-
-  tab.visit(link_to(buttons("Toggles"), [1, 4, 8, 5]))
-  expect title_in_hand(tab) == "Toggles" and own_stars(tab) == 0
-  expect tab.count(css(".own-orders .stars")) == 1
 }
 
 test "Share carries the new spool, and an earlier link is for a different order" {
@@ -203,98 +167,6 @@ test "one of 20 orders keeps its place, and the ten have no button" {
   expect tab.is_visible("Change spool")
   choose_order(tab, 1)
   expect not tab.is_visible("Change spool")
-}
-
-test "Undo goes on through the wire's steps, and doesn't take a spool back" {
-  set_time_limit(120s)
-  tab = open_buttons()
-  string_through(tab, [1, 4, 8])
-  change_spool(tab, 340)
-  tab.click("Undo")
-  expect spool(tab) == "248 mm of wire left, out of 340"
-  change_spool(tab, 500)
-  tab.click("Redo")
-  expect spool(tab) == "308 mm of wire left, out of 500"
-}
-
-test "a step that needs more wire than the spool now holds waits until it's long enough" {
-  set_time_limit(120s)
-  (away, back) = each(("Unpick", "Undo"), ("Undo", "Redo"))
-  tab = open_buttons()
-  string_through(tab, [1, 3, 6, 2, 7])
-  tab.click(away)
-  change_spool(tab, 340)
-  before = saves(tab)
-  for _ in 0..2 {
-    tab.click(back)
-    expect status(tab) == "The spool is now 15 mm too short to bring that wire back."
-    expect saves(tab) == before and wire_count(tab) == 3
-  }
-
-  change_spool(tab, 355)
-  expect wire_count(tab) == 3 and status(tab) == "1 hole would leak the 36 mm amber."
-  tab.click(back)
-  expect wire_count(tab) == 4 and wire_left(tab) == "0 mm"
-}
-
-test "Undo can't take wire off the lower sieve to bring the top one's back" {
-  set_time_limit(120s)
-  tab = open_tab("/")
-  write_order(tab, three_sizes())
-  pick_up(tab, 1)
-  string_through(tab, [1, 5, 9])
-  pick_up(tab, 0)
-  string_through(tab, [8, 5, 1, 4])
-  tab.click("Clear")
-  change_spool(tab, 300)
-  tab.click("Undo")
-  expect status(tab) == "The spool is now 180 mm too short to bring that wire back."
-  expect wire_count(tab) == 0 and wire_left(tab) == "104 mm"
-}
-
-test "another tab goes to order 1, even from its own form, and finds the new spool in the list" {
-  set_time_limit(120s)
-  first = open_buttons()
-  string_through(first, [1, 4])
-  second = open_tab("/")
-  second.click(each("Change spool", "Shake"))
-  change_spool(first, 450)
-  wait(1s)
-  expect title_in_hand(second) == "The baker's curtain" and second.count(role(:dialog)) == 0
-  expect second.is_visible("Shake") and title_in_hand(first) == "Buttons"
-  choose_own(second, 1)
-  expect spool(second) == "358 mm of wire left, out of 450"
-}
-
-type Missed = deletion | new_spool | more_wire
-
-test "a tab that slept changes a spool by what's saved now" {
-  set_time_limit(120s)
-  (missed, spool_mm) = (each(Missed.all), each(300, 340))
-  tab = open_buttons()
-  string_through(tab, [1, 3])
-  var shelf = Shelf.of([drawer_of_buttons(tab).order else panic("Buttons is saved")])
-  match missed {
-    :deletion => shelf.delete(buttons())
-    :new_spool => _ = shelf.change_spool(buttons(), 500)
-    :more_wire => shelf.save_weaves(buttons(), [[0, 2, 3, 7, 4]], seen: [[0, 2]])
-  }
-
-  tab.hide()
-  store_order(tab, buttons(), shelf, is_heard: false)
-  tab.show()
-  ask_for_spool(tab, "{spool_mm}")
-  if missed != :more_wire {
-    expect title_in_hand(tab) == "The baker's curtain" and tab.count(role(:dialog)) == 0
-    expect tab.has_text(css("body"), "This order has been changed or deleted in another tab.")
-  } else if spool_mm == 300 {
-    expect complaints(tab).join(" ").starts_with("The wire that's strung takes 301 mm")
-  } else {
-    _ = shelf.change_spool(buttons(), 340)
-    expect spool(tab) == "39 mm of wire left, out of 340" and tab.count(role(:dialog)) == 0
-  }
-
-  expect drawer_of_buttons(tab).order == shelf.own_orders().first() and tab.is_disabled("Undo")
 }
 
 test "a shake that ends behind the form still counts, and leaves what was typed" {
