@@ -27,7 +27,7 @@ async function openLinksTogether(profile, titles) {
 
 async function fillAsALinkOpens(profile, gapMs) {
   const [first, second] = [await profile.newTab(), await profile.newTab()];
-  await first.visit(linkTo("Buttons", [0, 2, 3, 7, 4]));
+  await first.visit(linkTo("Buttons", [1, 3, 4, 8, 5]));
   await eventually("Buttons opens", () => first.texts(".ticket h2"), ["Buttons"]);
   for (const notch of [1, 3, 4, 8, 5]) await first.click(`[aria-label="Notch ${notch}"]`);
   await first.click("button.shake");

@@ -1,5 +1,5 @@
 import test_tabs { css, open_tab, role }
-import ./playing { choose_order, status, string_through, wire_count, wire_left }
+import ./playing { chalk, choose_order, status, string_through, wire_count, wire_left }
 
 with test_tabs
 
@@ -52,4 +52,22 @@ test "the game can still be played when nothing can be saved" {
   tab.set_storage_full(true)
   string_through(tab, [1, 4, 2])
   expect wire_count(tab) == 2
+}
+
+test "opening the order in hand changes nothing, and coming back to it starts afresh" {
+  set_time_limit(120s)
+  tab = open_tab("/")
+  tab.set_frame_rate(10)
+  choose_order(tab, 7)
+  playing.pick_up(tab, 1)
+  string_through(tab, [1, 5])
+  for label in ["Hint", "Hint", "Shake"] { tab.click(label) }
+  choose_order(tab, 7)
+  expect tab.texts(css("[aria-selected=true]")) == ["Lower sieve"] and wire_left(tab) == "1182 mm"
+  expect tab.is_visible("Skip") and tab.is_enabled("Undo")
+  expect chalk(tab) == "The best weave starts 7 → 8 → 4…"
+
+  for number in [1, 7] { choose_order(tab, number) }
+  expect tab.texts(css("[aria-selected=true]")) == ["Top sieve"] and wire_left(tab) == "1182 mm"
+  expect tab.is_visible("Shake") and tab.is_disabled("Undo") and chalk(tab) == ""
 }

@@ -1,8 +1,8 @@
 import test_tabs { BrowserTab, open_tab, role, wait }
 import ./helpers { buttons }
 import ./playing {
-  choose_order, choose_own, delete_order, own_stars, own_titles, saves, stamp, string_through,
-  targets, title_in_hand, wire_count, wire_left,
+  change_spool, choose_order, choose_own, delete_order, link_to, own_stars, own_titles, saves,
+  spool, stamp, string_through, targets, title_in_hand, wire_count, wire_left,
 }
 import ./seeds { drawer_key, open_after }
 
@@ -100,4 +100,24 @@ test "a tab that slept through the earlier version's deletion doesn't bring the 
   tab.press_in("Notch 1", "backspace")
   expect title_in_hand(tab) == "The baker's curtain" and own_titles(tab).is_empty()
   expect saves(tab) == before
+}
+
+test "an old order can get a new spool, come again by a link and be deleted, and its text stays" {
+  set_time_limit(120s)
+  tab = open_old_saves()
+  choose_own(tab, 1)
+  change_spool(tab, 500)
+  tab.visit(link_to(buttons("Toggles"), [1, 4, 8, 5]))
+  expect own_titles(tab) == ["Toggles", "Buttons", "Toggles"]
+  choose_own(tab, 1)
+  delete_order(tab)
+  tab.reload()
+  expect own_titles(tab) == ["Buttons", "Toggles"]
+  expect tab.stored(:local, drawer_key(buttons("Toggles"))) == `{"place":0}`
+  choose_own(tab, 2)
+  expect spool(tab) == "400 mm of wire left, out of 400"
+  delete_order(tab)
+  tab.reload()
+  expect own_titles(tab) == ["Buttons"]
+  expect tab.stored(:local, "shelf") == old_shelf and tab.stored(:local, "logbook") == old_logbook
 }

@@ -5,7 +5,7 @@ import ./playing {
   choose_order, complaints, draw_up, fill, own_titles, status, string_through, tally_rows,
   title_in_hand, wire_count, wire_left, write_order,
 }
-import ./seeds { Write, open_with }
+import ./seeds { open_with }
 
 with test_tabs
 

@@ -4,10 +4,10 @@ import ./cabinet { Drawer }
 import ./helpers { buttons, full_shelf, three_sizes }
 import ./order_book { orders }
 import ./playing {
-  ask_for_spool, change_spool, choose_own, complaints, open_buttons, pick_up, saves, shake_out,
-  spool, string_through, title_in_hand, wire_count, wire_left,
+  ask_for_spool, chalk, change_spool, choose_own, complaints, link_to, open_buttons, own_titles,
+  pick_up, saves, shake_out, spool, string_through, title_in_hand, wire_count, wire_left,
 }
-import ./seeds { drawer_key, open_strung, open_with, store_order }
+import ./seeds { as_saved, drawer_key, open_strung, open_with, store_order }
 import ./shelf { Shelf }
 
 with test_tabs
@@ -120,4 +120,18 @@ test "a tab that slept changes a spool by what's saved now" {
   }
 
   expect drawer_of_buttons(tab).order == shelf.own_orders().first() and tab.is_disabled("Undo")
+}
+
+test "a tab that slept through a change of spool starts afresh on a link to the changed order" {
+  set_time_limit(120s)
+  tab = open_tab(link_to(buttons(), [1, 4, 8, 5]))
+  for label in ["Hint", "Share"] { tab.click(label) }
+  expect chalk(tab) == "The best weave starts 1 → 4…" and tab.count(role(:dialog)) == 1
+  var shelf = Shelf()
+  shelf.receive(buttons(), as_saved([[1, 4, 8, 5]]))
+  longer = shelf.change_spool(buttons(), 500)
+  store_order(tab, buttons(), shelf, is_heard: false)
+  tab.visit(link_to(longer, [1, 4, 8, 5]))
+  expect own_titles(tab) == ["Buttons"] and wire_left(tab) == "500 mm"
+  expect chalk(tab) == "" and tab.count(role(:dialog)) == 0
 }

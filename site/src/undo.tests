@@ -54,3 +54,20 @@ test "Undo can't take wire off the lower sieve to bring the top one's back" {
   expect status(tab) == "The spool is now 180 mm too short to bring that wire back."
   expect wire_count(tab) == 0 and wire_left(tab) == "104 mm"
 }
+
+test "a Redo that's refused keeps its place among the steps" {
+  set_time_limit(120s)
+  too_short = "The spool is now 15 mm too short to bring that wire back."
+  tab = open_buttons()
+  string_through(tab, [1, 3, 6, 2, 7])
+  tab.click("Undo")
+  change_spool(tab, 340)
+  tab.click("Redo")
+  expect status(tab) == too_short and wire_left(tab) == "77 mm"
+  tab.click("Undo")
+  expect status(tab) != too_short and wire_left(tab) == "177 mm"
+  tab.click("Redo")
+  expect status(tab) != too_short and wire_left(tab) == "77 mm"
+  tab.click("Redo")
+  expect status(tab) == too_short and wire_left(tab) == "77 mm"
+}
