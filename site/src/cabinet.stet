@@ -11,15 +11,7 @@ pub Drawer is Json { is_saved = true }
 // The drawers are under their keys, in the order of the list.
 pub data Cabinet { drawers: Map<Text, Drawer> }
 
-// A saved drawer takes the place of the one that the old shelf has under its key.
-pub fn Cabinet.new(old_shelf: Shelf, saved: Map<Text, Drawer>) -> Cabinet {
-  var drawers = Map<Text, Drawer>()
-  for place, order in old_shelf.own_orders() {
-    drawers[json.encode(order.design)] = Drawer { place, order }
-  }
-
-  for key, drawer in saved { drawers[key] = drawer }
-
+pub fn Cabinet.new(drawers: Map<Text, Drawer>) -> Cabinet {
   // Orders that were added at the same moment have the same place, and every tab has to agree.
   keys = drawers.keys().sorted_by(key => (drawers[key].place, key[..]))
   Cabinet { drawers: Map.of(keys, key => (key, drawers[key])) }

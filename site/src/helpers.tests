@@ -1,4 +1,6 @@
 // Wires, orders and stacks that several files' tests use.
+import json
+import ./cabinet { Drawer }
 import ./design { Beads, Design, Draft }
 import ./geometry { Point, Wire }
 import ./hoop { Hoop }
@@ -69,4 +71,19 @@ pub fn full_shelf() -> Shelf {
   var shelf = Shelf()
   for number in 1..=20 { shelf.add(buttons("{number}")) }
   shelf
+}
+
+// These orders as they're saved, if each was written with the spool that it has now.
+pub fn drawers_of(shelf: Shelf) -> Map<Text, Drawer> {
+  var drawers = Map<Text, Drawer>()
+  for place, order in shelf.own_orders() {
+    drawers[json.encode(order.design)] = Drawer { place, order }
+  }
+
+  drawers
+}
+
+// The text that the earlier version saved these orders as.
+pub fn old_text_of(shelf: Shelf) -> Text {
+  `{"cards":` + json.encode(shelf.designs().map(design => (design, shelf.card(design)))) + `}`
 }

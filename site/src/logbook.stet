@@ -6,8 +6,8 @@ import ./stack { Stack, sorts_its_batch }
 pub data Entry { weaves: List<List<Int>> = [], best_mm: Size? = none }
 pub Entry is Json { is_saved = true }
 
-// The entries are under their orders' ids. Only an earlier version's save has `last_opened`.
-pub type Logbook { entries: Map<Text, Entry> = Map(), pub readonly last_opened: Text = "" }
+// The entries are under their orders' ids.
+pub type Logbook { entries: Map<Text, Entry> }
   // Only a delivery can fill an order or change its record.
   claim every method except [deliver] {
     every id: Text { @entry(id).best_mm == (old self).entry(id).best_mm }
@@ -17,24 +17,16 @@ pub type Logbook { entries: Map<Text, Entry> = Map(), pub readonly last_opened: 
     every id: Text { @entry(id).weaves == (old self).entry(id).weaves }
   }
 
-pub Logbook is Json
+pub fn Logbook.new(entries: Map<Text, Entry> = Map()) -> Logbook {
+  claim every id: Text { result.entry(id) == (entries.get(id) else Entry {}) }
+  claim if entries.is_empty() {
+    every id: Text { result.entry(id).best_mm is none }
+  }
 
-pub fn Logbook.new() -> Logbook {
-  claim every id: Text { result.entry(id).best_mm is none }
-
-  Logbook {}
+  Logbook { entries }
 }
 
 pub fn Logbook.entry(self, id: Str) -> Entry { @entries.get(id) else Entry {} }
-
-// The same logbook with these entries, which were saved since, in place of its own.
-pub fn Logbook.with_entries(self, newer: Map<Text, Entry>) -> Logbook {
-  claim every id: Text { result.entry(id) == (newer.get(id) else @entry(id)) }
-
-  var entries = @entries
-  for id, entry in newer { entries[id] = entry }
-  Logbook { ..self, entries }
-}
 
 // `seen` is what the caller takes to be saved. A tab that slept may have missed another's work, and
 // mustn't replace it.

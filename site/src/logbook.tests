@@ -9,10 +9,3 @@ test "a sound stack sets the record, and a shorter one that leaks can't beat it"
   logbook.deliver(stack_of(order, [[0, 3], order.best_weaves[1]]))
   expect logbook.entry(order.id).best_mm == 361 + 548
 }
-
-test "a logbook is read and written as it always was" {
-  saved = `{"entries":{"curtain":{"weaves":[[0,2,4]],"best_mm":400}},"last_opened":"loom"}`
-  logbook = json.decode<Logbook>(saved)
-  expect logbook.entry("curtain") == Entry { weaves: [[0, 2, 4]], best_mm: 400 }
-  expect json.encode(logbook) == saved
-}

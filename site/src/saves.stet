@@ -1,30 +1,26 @@
 // The work that's saved in the browser. Each order is saved by itself, so tabs that change
 // different orders at the same moment can't undo each other's work.
-import storage
 import ./cabinet { Cabinet, Drawer }
 import ./design { Design }
 import ./folder { folder }
 import ./logbook { Entry, Logbook }
+import ./old_saves { old_saves }
 import ./shelf { Shelf }
 
 pub helper saved_work(on.outside_change) {
-  // Earlier versions saved everything in these two. They're only read, since a tab that moved their
-  // orders out could overwrite what another tab had just done with one.
-  live old_logbook = storage.slot("logbook", Logbook(), on.outside_change: on.outside_change())
-  live old_shelf = storage.slot("shelf", Shelf(), on.outside_change: on.outside_change())
-
+  live earlier = old_saves(on.outside_change: on.outside_change())
   live entries = folder("logbook", Entry {}, on.outside_change: on.outside_change())
   live drawers = folder("shelf", Drawer {}, on.outside_change: on.outside_change())
-  live cabinet = Cabinet(@old_shelf.value, @drawers.all)
+  live cabinet = Cabinet(@earlier.with_drawers(@drawers.all))
 
-  pub live logbook = @old_logbook.value.with_entries(@entries.all)
+  pub live logbook = Logbook(@earlier.with_entries(@entries.all))
   pub live shelf = @cabinet.shelf()
 
   // The order that was last opened in this tab, or else in any.
   pub fn last_opened() -> Text {
     Storage.get(:session, "last_opened")
       else Storage.get(:local, "last_opened")
-      else @old_logbook.value.last_opened
+      else @earlier.last_opened
   }
 
   pub fn open(id: Str) {
@@ -51,15 +47,14 @@ pub helper saved_work(on.outside_change) {
     (key, drawer) = (@cabinet.key_for(design), @cabinet.drawer_for(design, after))
 
     // An empty drawer is only needed to hide an order that the old shelf still has.
-    is_needed = drawer.order is not none or Cabinet(@old_shelf.value, Map()).drawers.has(key)
+    is_needed = drawer.order is not none or @earlier.has_drawer(key)
     @drawers.set(key, if is_needed { drawer } else { none })
     result
   }
 
   // A tab that slept hasn't heard of other tabs' saves.
   fn catch_up() {
-    @old_logbook.read_again()
-    @old_shelf.read_again()
+    @earlier.read_again()
     @entries.read_again()
     @drawers.read_again()
   }

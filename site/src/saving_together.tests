@@ -1,14 +1,13 @@
 // A browser tells a tab of another's save a moment late, so two tabs can each save without having
 // seen the other's change. Here each works in a browser of its own, and then their writes are put
 // together key by key, as one browser would.
-import json
 import test_tabs { BrowserTab, css }
-import ./helpers { buttons }
+import ./helpers { buttons, old_text_of }
 import ./playing {
   change_spool, choose_order, choose_own, delete_order, fill, link_to, own_titles, string_through,
   write_order,
 }
-import ./seeds { Write, drawers_of, open_after }
+import ./seeds { Write, writes_of, open_after }
 import ./shelf { Shelf }
 
 with test_tabs
@@ -34,13 +33,13 @@ type Errand =
 test "tabs that work on different orders at the same moment keep all of it" {
   set_time_limit(120s)
   others = each(Errand.all.filter(other => other != :delete), [Errand.delete].list())
-  expect_both_kept(drawers_of(first_shelf()), [each(Errand.all)], others)
+  expect_both_kept(writes_of(first_shelf()), [each(Errand.all)], others)
 }
 
 test "they keep it too if the earlier version saved both orders under one key" {
   set_time_limit(120s)
   errands = each([Errand.string, :fill, :receive_better, :change_spool].list(), [:delete])
-  expect_both_kept([("shelf", json.encode(first_shelf()))], errands, errands)
+  expect_both_kept([("shelf", old_text_of(first_shelf()))], errands, errands)
 }
 
 fn first_shelf() -> Shelf {

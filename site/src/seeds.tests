@@ -4,7 +4,7 @@ import json
 import test_tabs { BrowserTab, open_blank_tab }
 import ./cabinet { Drawer }
 import ./design { Design }
-import ./helpers { stack_of }
+import ./helpers { drawers_of, stack_of }
 import ./logbook { Entry, Logbook }
 import ./order { Order }
 import ./shelf { Shelf }
@@ -37,7 +37,7 @@ pub fn open_strung(
 }
 
 // Opens the page on order 1, for a player who has these own orders.
-pub fn open_with(shelf: Shelf) -> BrowserTab { open_after(drawers_of(shelf)) }
+pub fn open_with(shelf: Shelf) -> BrowserTab { open_after(writes_of(shelf)) }
 
 // Opens the page in a browser that has had these writes.
 pub fn open_after(writes: [Write], browser: Str = "tab") -> BrowserTab {
@@ -48,13 +48,8 @@ pub fn open_after(writes: [Write], browser: Str = "tab") -> BrowserTab {
   tab
 }
 
-pub fn drawers_of(shelf: Shelf) -> List<Write> {
-  var writes = List<Write>()
-  for place, order in shelf.own_orders() {
-    writes.push((drawer_key(order.design), json.encode(Drawer { place, order })))
-  }
-
-  writes
+pub fn writes_of(shelf: Shelf) -> List<Write> {
+  drawers_of(shelf).map((key, drawer) => ("shelf/{key}", some(json.encode(drawer))))
 }
 
 // Saves this shelf's one order, or its lack of one, as another tab would in the drawer of `first`.

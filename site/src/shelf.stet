@@ -19,8 +19,9 @@ pub type SpoolRefusal =
   | shorter_than_best(mm: Int)
   | same_as_another
 
-data Card { entry: Entry = Entry {}, best_weaves: List<List<Int>> = [] }
-Card is Json
+// All that's known of one design: the player's wire and record, and the best weave.
+pub data Card { entry: Entry = Entry {}, best_weaves: List<List<Int>> = [] }
+pub Card is Json
 
 // One order, as it's saved. Its claim is also checked when it's read.
 pub type OwnOrder { pub readonly design: Design, card: Card }
@@ -28,7 +29,13 @@ pub type OwnOrder { pub readonly design: Design, card: Card }
 
 pub OwnOrder is Json
 
-// The oldest order comes first. The first claim is also checked when a save is read.
+pub fn OwnOrder.new(design: Design, card: Card) -> OwnOrder {
+  proved require card.best_weaves.is_empty() or fills(design, card.best_weaves)
+
+  OwnOrder { design, card }
+}
+
+// The oldest order comes first.
 pub type Shelf { cards: Map<Design, Card> = Map() }
   // A best weave always fills its order.
   claim every design, card in @cards {
@@ -54,12 +61,10 @@ pub type Shelf { cards: Map<Design, Card> = Map() }
     every design: Design { @entry(design).weaves == (old self).entry(design).weaves }
   }
 
-pub Shelf is Json
-
 fn strung(design: Design, weaves: [List<Int>]) -> Job { Job.restore(order_of(design), weaves) }
 
 // Whether these weaves can be strung whole, by the usual rules, and then sort the batch.
-fn fills(design: Design, weaves: [List<Int>]) -> Bool {
+pub fn fills(design: Design, weaves: [List<Int>]) -> Bool {
   claim result
     == (strung(design, weaves).weaves() == weaves and sorts_its_batch(strung(design, weaves)))
 
@@ -100,7 +105,7 @@ pub fn Shelf.own_orders(self) -> List<OwnOrder> {
 
 pub fn Shelf.designs(self) -> List<Design> { @cards.keys() }
 pub fn Shelf.has(self, design: Design) -> Bool { @cards.has(design) }
-fn Shelf.card(self, design: Design) -> Card { @cards.get(design) else Card {} }
+pub fn Shelf.card(self, design: Design) -> Card { @cards.get(design) else Card {} }
 pub fn Shelf.entry(self, design: Design) -> Entry { @card(design).entry }
 
 pub fn Shelf.orders(self) -> List<Order> {
