@@ -1,6 +1,6 @@
 // The state of the workbench: which order and hoop are in hand, and how they're strung.
 import extra/undo { History }
-import ./design { Design, longest_spool_mm, order_of }
+import ./design { Design, id_of, longest_spool_mm }
 import ./hoop { length_mm }
 import ./job { Job }
 import ./logbook { Entry }
@@ -92,20 +92,20 @@ fn take_up(id: Str) {
 // Opens this order of the player's own, after adding it if it's new.
 pub fn write_order(design: Design) {
   @saved.change_shelf(design, it => it.add(design))
-  open_order(order_of(design).id)
+  open_order(id_of(design))
 }
 
 // The same for an order that comes in a link, with a weave that may be better than the player's.
 pub fn receive_order(design: Design, weaves: [List<Int>]) {
   @saved.change_shelf(design, it => it.receive(design, weaves))
-  open_order(order_of(design).id)
+  open_order(id_of(design))
 }
 
 // The order in hand gets a new id, but it isn't taken up afresh, so its sieve and its steps stay.
 pub fn change_spool(spool_mm: Int) {
   design = @order.design else panic("only an own order's spool can be changed")
   if spool_mm == design.spool_mm { return }
-  id = order_of(@saved.change_shelf(design, it => it.change_spool(design, spool_mm))).id
+  id = id_of(@saved.change_spool(design, spool_mm))
   @order_id = id
   forget_refusal()
   @saved.open(id)

@@ -124,7 +124,10 @@ pub fn with_spool(design: Design, spool_mm: Int) -> Design? {
   Design.of(Draft { ..design, spool_mm })
 }
 
-// Its id is the design itself, so it's the same in every tab and is never one of the ten's.
+// An own order's id is its design, so it's the same in every tab and is never one of the ten's. It
+// changes when the spool does.
+pub fn id_of(design: Design) -> Text { json.encode(design) }
+
 pub fn order_of(design: Design, best_weaves: [List<Int>] = []) -> Order {
   require best_weaves.is_empty() or best_weaves.size == design.hoops.size
   claim result.spool_mm == design.spool_mm and result.best_weaves == best_weaves
@@ -135,7 +138,7 @@ pub fn order_of(design: Design, best_weaves: [List<Int>] = []) -> Order {
   }
 
   Order {
-    id: json.encode(design),
+    id: id_of(design),
     title: design.title,
     note: "One of your own orders.",
     lots: List.filled_by(design.beads.size, lot => Lot {

@@ -1,12 +1,12 @@
 // Wires, orders and stacks that several files' tests use.
 import json
-import ./cabinet { Drawer }
 import ./design { Beads, Design, Draft }
+import ./drawer { Drawer, Drawers }
 import ./geometry { Point, Wire }
 import ./hoop { Hoop }
 import ./job { Job }
 import ./order { Lot, Order }
-import ./shelf { Shelf }
+import ./shelf { OwnOrder, Shelf }
 import ./sieve { Sieve }
 import ./stack { Stack }
 
@@ -73,10 +73,14 @@ pub fn full_shelf() -> Shelf {
   shelf
 }
 
+pub fn orders_on(shelf: Shelf) -> List<OwnOrder> {
+  shelf.designs().filter_map(design => shelf.own_order(design))
+}
+
 // These orders as they're saved, if each was written with the spool that it has now.
-pub fn drawers_of(shelf: Shelf) -> Map<Text, Drawer> {
-  var drawers = Map<Text, Drawer>()
-  for place, order in shelf.own_orders() {
+pub fn drawers_of(shelf: Shelf) -> Drawers {
+  var drawers = Drawers()
+  for place, order in orders_on(shelf) {
     drawers[json.encode(order.design)] = Drawer { place, order }
   }
 

@@ -1,7 +1,7 @@
 // How the earlier version saved its work: all the ten in one text, and all own orders in another.
 import json { Json }
-import ./cabinet { Drawer }
-import ./design { Design }
+import ./design { Design, id_of }
+import ./drawer { Drawer, Drawers }
 import ./logbook { Entry }
 import ./shelf { Card, OwnOrder, fills }
 
@@ -30,11 +30,11 @@ pub fn OldShelf.new() -> OldShelf {
 }
 
 // Each order is in the drawer that it would have been given today.
-pub fn OldShelf.drawers(self) -> Map<Text, Drawer> {
-  var drawers = Map<Text, Drawer>()
+pub fn OldShelf.drawers(self) -> Drawers {
+  var drawers = Drawers()
   for design, card in @cards {
     drawer = Drawer { place: drawers.size, order: OwnOrder(design, card) }
-    drawers[json.encode(design)] = drawer
+    drawers[id_of(design)] = drawer
   }
 
   drawers

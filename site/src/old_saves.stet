@@ -2,7 +2,7 @@
 // It's never written, since a tab that moved the orders out could overwrite what another tab had
 // just done with one.
 import storage
-import ./cabinet { Drawer }
+import ./drawer { Drawers }
 import ./logbook { Entry }
 import ./old_format { OldLogbook, OldShelf, overlaid }
 
@@ -18,7 +18,7 @@ pub helper old_saves(on.outside_change) {
     overlaid(@logbook.value.entries, saved)
   }
 
-  pub fn with_drawers(saved: Map<Text, Drawer>) -> Map<Text, Drawer> { overlaid(@drawers, saved) }
+  pub fn with_drawers(saved: Drawers) -> Drawers { overlaid(@drawers, saved) }
 
   // Whether an old order would come back if this key of today's were removed.
   pub fn has_drawer(key: Str) -> Bool { @drawers.has(key) }

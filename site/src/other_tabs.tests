@@ -1,7 +1,7 @@
 import json
 import test_tabs { BrowserTab, css, open_tab, role, wait }
-import ./cabinet { Drawer }
-import ./helpers { buttons, full_shelf, three_sizes }
+import ./drawer { Drawer }
+import ./helpers { buttons, full_shelf, orders_on, three_sizes }
 import ./order_book { orders }
 import ./playing {
   ask_for_spool, chalk, change_spool, choose_own, complaints, link_to, open_buttons, own_titles,
@@ -119,7 +119,7 @@ test "a tab that slept changes a spool by what's saved now" {
     expect spool(tab) == "39 mm of wire left, out of 340" and tab.count(role(:dialog)) == 0
   }
 
-  expect drawer_of_buttons(tab).order == shelf.own_orders().first() and tab.is_disabled("Undo")
+  expect drawer_of_buttons(tab).order == orders_on(shelf).first() and tab.is_disabled("Undo")
 }
 
 test "a tab that slept through a change of spool starts afresh on a link to the changed order" {

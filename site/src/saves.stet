@@ -1,20 +1,27 @@
-// The work that's saved in the browser. Each order is saved by itself, so tabs that change
+// The work that's saved in the browser. Each order has a key of its own, so tabs that change
 // different orders at the same moment can't undo each other's work.
-import ./cabinet { Cabinet, Drawer }
+//
+//     logbook/ID     One of the ten's wire and record, as an Entry.
+//     shelf/KEY      One own order, as a Drawer.
+//     last_opened    The id of the order to start with.
+//
+// The rules are on a Logbook for the ten and a Shelf for own orders, which are made from those
+// keys. A change is tried on a copy of one of them, and then just that order is written back.
 import ./design { Design }
+import ./drawer { Drawer, key_for, place_for, shelf_of }
 import ./folder { folder }
 import ./logbook { Entry, Logbook }
 import ./old_saves { old_saves }
-import ./shelf { Shelf }
+import ./shelf { OwnOrder, Shelf }
 
 pub helper saved_work(on.outside_change) {
   live earlier = old_saves(on.outside_change: on.outside_change())
-  live entries = folder("logbook", Entry {}, on.outside_change: on.outside_change())
-  live drawers = folder("shelf", Drawer {}, on.outside_change: on.outside_change())
-  live cabinet = Cabinet(@earlier.with_drawers(@drawers.all))
+  live logbook_folder = folder("logbook", Entry {}, on.outside_change: on.outside_change())
+  live shelf_folder = folder("shelf", Drawer {}, on.outside_change: on.outside_change())
 
-  pub live logbook = Logbook(@earlier.with_entries(@entries.all))
-  pub live shelf = @cabinet.shelf()
+  pub live logbook = Logbook(@earlier.with_entries(@logbook_folder.all))
+  live drawers = @earlier.with_drawers(@shelf_folder.all)
+  pub live shelf = shelf_of(@drawers)
 
   // The order that was last opened in this tab, or else in any.
   pub fn last_opened() -> Text {
@@ -29,33 +36,47 @@ pub helper saved_work(on.outside_change) {
     if not is_kept { folder.report_failed_save() }
   }
 
-  // Changes the newest logbook, and saves this order's entry if that's now different.
   pub fn change_logbook(id: Str, change: fn(edit Logbook)) {
     catch_up()
     var after = copy @logbook
     change(edit after)
-    if after.entry(id) != @logbook.entry(id) { @entries.set(id, after.entry(id)) }
+    if after.entry(id) != @logbook.entry(id) { @logbook_folder.set(id, after.entry(id)) }
   }
 
-  // The same for an own order. If `change` fails, nothing is saved.
+  // This is for a change that leaves the design as it is. If it fails, nothing is saved.
   pub fn change_shelf<R: Owned, E>(design: Design, change: fn(edit Shelf) -> R fails E) -> R
       fails E {
     catch_up()
     var after = copy @shelf
     result = change(edit after)
-    if after == @shelf { return result }
-    (key, drawer) = (@cabinet.key_for(design), @cabinet.drawer_for(design, after))
-
-    // An empty drawer is only needed to hide an order that the old shelf still has.
-    is_needed = drawer.order is not none or @earlier.has_drawer(key)
-    @drawers.set(key, if is_needed { drawer } else { none })
+    write_drawer(design, after.own_order(design))
     result
+  }
+
+  // Returns the order's new design, which goes in the drawer that the old one had.
+  pub fn change_spool(design: Design, spool_mm: Int) -> Design {
+    catch_up()
+    var after = copy @shelf
+    changed = after.change_spool(design, spool_mm)
+    write_drawer(design, after.own_order(changed))
+    changed
+  }
+
+  // Puts `order` in this design's drawer, or empties that if it's none.
+  fn write_drawer(design: Design, order: OwnOrder?) {
+    if order == @shelf.own_order(design) { return }
+    key = key_for(@drawers, design)
+    contents = Drawer { place: place_for(@drawers, key), order }
+
+    // An empty drawer is only kept to hide an order that the earlier version saved.
+    is_needed = order is not none or @earlier.has_drawer(key)
+    @shelf_folder.set(key, if is_needed { contents } else { none })
   }
 
   // A tab that slept hasn't heard of other tabs' saves.
   fn catch_up() {
     @earlier.read_again()
-    @entries.read_again()
-    @drawers.read_again()
+    @logbook_folder.read_again()
+    @shelf_folder.read_again()
   }
 }

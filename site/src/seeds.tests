@@ -2,9 +2,9 @@
 // page.
 import json
 import test_tabs { BrowserTab, open_blank_tab }
-import ./cabinet { Drawer }
 import ./design { Design }
-import ./helpers { drawers_of, stack_of }
+import ./drawer { Drawer }
+import ./helpers { drawers_of, orders_on, stack_of }
 import ./logbook { Entry, Logbook }
 import ./order { Order }
 import ./shelf { Shelf }
@@ -54,7 +54,7 @@ pub fn writes_of(shelf: Shelf) -> List<Write> {
 
 // Saves this shelf's one order, or its lack of one, as another tab would in the drawer of `first`.
 pub fn store_order(tab: BrowserTab, first: Design, shelf: Shelf, is_heard: Bool = true) {
-  text = shelf.own_orders().first().map(order => json.encode(Drawer { order }))
+  text = orders_on(shelf).first().map(order => json.encode(Drawer { order }))
   tab.store(:local, drawer_key(first), text, is_heard: is_heard)
 }
 

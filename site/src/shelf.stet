@@ -99,8 +99,9 @@ pub fn Shelf.of(orders: [OwnOrder]) -> Shelf {
   Shelf { cards }
 }
 
-pub fn Shelf.own_orders(self) -> List<OwnOrder> {
-  @cards.map((design, card) => OwnOrder { design, card })
+pub fn Shelf.own_order(self, design: Design) -> OwnOrder? {
+  card = try @cards.get(design)
+  OwnOrder { design, card }
 }
 
 pub fn Shelf.designs(self) -> List<Design> { @cards.keys() }

@@ -1,5 +1,5 @@
 import ./design { Draft }
-import ./helpers { buttons, full_shelf, stack_of, three_sizes }
+import ./helpers { buttons, full_shelf, orders_on, stack_of, three_sizes }
 
 // These fill Buttons with 355, 301 and 284 mm, and the last one leaks.
 table Weave | notches: List<Int> | mm: Int? {
@@ -10,7 +10,7 @@ table Weave | notches: List<Int> | mm: Int? {
   leaky     | [0, 3, 7]          | none
 }
 
-fn text_of(shelf: Shelf) -> Text { json.encode(shelf.own_orders()) }
+fn text_of(shelf: Shelf) -> Text { json.encode(orders_on(shelf)) }
 fn read_back(shelf: Shelf) -> Shelf { Shelf.of(json.decode<List<OwnOrder>>(text_of(shelf))) }
 
 type Step = add | delete | receive(Weave) | deliver(Weave) | save(Weave)

@@ -1,6 +1,6 @@
 // Changes to own orders, for the tests of how they're saved.
-import ./cabinet { Cabinet, Drawer }
 import ./design { Design, Draft }
+import ./drawer { Drawer, Drawers, key_for, place_for, shelf_of }
 import ./helpers { buttons }
 import ./shelf { Shelf }
 
@@ -15,8 +15,8 @@ pub fn design_of(name: Name) -> Design {
   Draft { ..buttons(name.title.name), spool_mm: name.spool_mm }
 }
 
-// Takes the step if it's allowed, and returns the order that it was about.
-pub fn take_step(edit shelf: Shelf, step: Step) -> Design {
+// Takes the step if it's allowed, and returns its order's design from before it and after it.
+pub fn take_step(edit shelf: Shelf, step: Step) -> (Design, Design) {
   design = match step {
     :add(name) | :delete(name) | :string(name) | :change_spool(name, _) => design_of(name)
   }
@@ -25,15 +25,19 @@ pub fn take_step(edit shelf: Shelf, step: Step) -> Design {
     :add(_) => shelf.add(design)
     :delete(_) => shelf.delete(design)
     :string(_) => shelf.save_weaves(design, [[0, 3]], seen: [])
-    :change_spool(_, spool_mm) => _ = shelf.change_spool(design, spool_mm) catch _ {}
+    :change_spool(_, spool_mm) => {
+      changed = shelf.change_spool(design, spool_mm) catch _ { copy design }
+      return (design, changed)
+    }
   }
 
-  design
+  (design, design)
 }
 
-// Saves the step as a tab would that has seen this cabinet.
-pub fn save(edit saved: Map<Text, Drawer>, seen: Cabinet, step: Step) {
-  var after = seen.shelf()
-  design = take_step(edit after, step)
-  saved[seen.key_for(design)] = seen.drawer_for(design, after)
+// Saves the step as a tab would that has seen these drawers.
+pub fn save(edit saved: Drawers, seen: Drawers, step: Step) {
+  var shelf = shelf_of(seen)
+  (before, after) = take_step(edit shelf, step)
+  key = key_for(seen, before)
+  saved[key] = Drawer { place: place_for(seen, key), order: shelf.own_order(after) }
 }
