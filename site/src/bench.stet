@@ -35,7 +35,7 @@ pub var refusal: Refused? = none
 pub var history = History<List<List<Int>>>.new()
 
 // The wire that the best weave took before the last delivery, which may have replaced it.
-pub var mm_to_beat: Int? = none
+pub var previous_best_weave_mm: Int? = none
 
 pub live order = order_with(@order_id)
 pub live job = Job.restore(@order, entry_of(@order).weaves)
@@ -208,20 +208,20 @@ pub fn deliver() {
   if not @is_sound { return }
   finished = @stack
   if @order.design is some(design) {
-    @mm_to_beat = @saved.change_shelf(design, it => {
-      before = it.best_mm(design)
+    @previous_best_weave_mm = @saved.change_shelf(design, it => {
+      before = it.best_weave_mm(design)
       it.deliver(design, finished.job.weaves())
       before
     })
   } else {
-    @mm_to_beat = rating.limit_mm(@order, rating.max_stars)
+    @previous_best_weave_mm = @order.best_weave_mm()
     @saved.change_logbook(finished.job.order.id, it => it.deliver(finished))
   }
 
   sound.chime()
 }
 
-pub fn stars_earned(order: Order) -> Int { rating.stars_for(order, entry_of(order).best_mm) }
+pub fn stars_earned(order: Order) -> Int { rating.stars_for(order, entry_of(order).record_mm) }
 
 // Undo mustn't erase another tab's work, but most of what that tab saves leaves this wire alone.
 fn hear_other_tab() {

@@ -2,15 +2,20 @@
 import json { Json }
 import ./stack { Stack, sorts_its_batch }
 
-// The notches that each hoop's wire visits, and the least wire that the order was ever filled with.
-pub data Entry { weaves: List<List<Int>> = [], best_mm: Size? = none }
-pub Entry is Json { is_saved = true }
+// The notches that each hoop's wire visits, and the player's record, which is the least wire that
+// they ever filled the order with.
+pub data Entry { weaves: List<List<Int>> = [], record_mm: Size? = none }
+
+pub Entry is Json {
+  is_saved = true
+  record_mm as "best_mm"
+}
 
 // The entries are under their orders' ids.
 pub type Logbook { entries: Map<Text, Entry> }
   // Only a delivery can fill an order or change its record.
   claim every method except [deliver] {
-    every id: Text { @entry(id).best_mm == (old self).entry(id).best_mm }
+    every id: Text { @entry(id).record_mm == (old self).entry(id).record_mm }
   }
   // Nothing but a save can change a weave.
   claim every method except [save_weaves] {
@@ -20,7 +25,7 @@ pub type Logbook { entries: Map<Text, Entry> }
 pub fn Logbook.new(entries: Map<Text, Entry> = Map()) -> Logbook {
   claim every id: Text { result.entry(id) == (entries.get(id) else Entry {}) }
   claim if entries.is_empty() {
-    every id: Text { result.entry(id).best_mm is none }
+    every id: Text { result.entry(id).record_mm is none }
   }
 
   Logbook { entries }
@@ -49,7 +54,7 @@ pub fn Logbook.deliver(edit self, stack: Stack) {
   spec job = stack.job
   spec before = (old self).entry(job.order.id)
   claim if sorts_its_batch(job) {
-    @entry(job.order.id).best_mm == min(job.used_mm(), before.best_mm else job.used_mm())
+    @entry(job.order.id).record_mm == min(job.used_mm(), before.record_mm else job.used_mm())
   } else {
     identical(self, old self)
   }
@@ -62,5 +67,5 @@ pub fn Logbook.deliver(edit self, stack: Stack) {
   if not stack.is_sound() { return }
   used_mm = stack.job.used_mm()
   edit entry = @entries.get_or_insert(stack.job.order.id, Entry {})
-  entry.best_mm = min(used_mm, entry.best_mm else used_mm)
+  entry.record_mm = min(used_mm, entry.record_mm else used_mm)
 }

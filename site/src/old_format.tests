@@ -6,7 +6,7 @@ import ./shelf_steps { Steps, save, take_step }
 test "an old logbook is read and written as it always was" {
   saved = `{"entries":{"curtain":{"weaves":[[0,2,4]],"best_mm":400}},"last_opened":"loom"}`
   logbook = json.decode<OldLogbook>(saved)
-  expect logbook.entries["curtain"] == Entry { weaves: [[0, 2, 4]], best_mm: 400 }
+  expect logbook.entries["curtain"] == Entry { weaves: [[0, 2, 4]], record_mm: 400 }
   expect json.encode(logbook) == saved
 }
 

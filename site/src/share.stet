@@ -5,7 +5,6 @@ import widgets/dialog
 import ./bench
 import ./design { Design }
 import ./link
-import ./rating
 
 pub view Share(design: Design, on.close) {
   live fragment = link.fragment_for(design, bench.order.best_weaves)
@@ -27,7 +26,7 @@ pub view Share(design: Design, on.close) {
     <h2>"Dare a friend"</h2>
     <p>
       "This link carries “{design.title}” and its best weave, which takes "
-      "{rating.limit_mm(bench.order, rating.max_stars)} mm of wire."
+      "{bench.order.best_weave_mm()} mm of wire."
     </p>
     <label>"Link" <textarea readonly value={@address}></textarea></label>
     <p class="notice" role="status">{@notice}</p>

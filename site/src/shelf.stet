@@ -47,15 +47,17 @@ pub type Shelf { cards: Map<Design, Card> = Map() }
   // While an order is kept, its best weave is never lost, and never gets longer.
   claim every method {
     every design: Design {
-      if @has(design) and (old self).best_mm(design) is some(before) {
-        @best_mm(design) is some(now) and now <= before
+      if @has(design) and (old self).best_weave_mm(design) is some(before) {
+        @best_weave_mm(design) is some(now) and now <= before
       }
     }
   }
   // Only a delivery sets a record, and only a save strings a wire. So a link does neither.
   // A change of spool moves both to the new design, and claims that they arrive as they were.
   claim every method except [deliver, delete, change_spool] {
-    every design: Design { @entry(design).best_mm == (old self).entry(design).best_mm }
+    every design: Design {
+      @entry(design).record_mm == (old self).entry(design).record_mm
+    }
   }
   claim every method except [save_weaves, delete, change_spool] {
     every design: Design { @entry(design).weaves == (old self).entry(design).weaves }
@@ -114,7 +116,7 @@ pub fn Shelf.orders(self) -> List<Order> {
 }
 
 // The wire that the order's best weave takes, if it has one.
-pub fn Shelf.best_mm(self, design: Design) -> Int? {
+pub fn Shelf.best_weave_mm(self, design: Design) -> Int? {
   claim if @cards.get(design) is some(card) and not card.best_weaves.is_empty() {
     result == Job.restore(order_of(design), card.best_weaves).used_mm()
   } else {
@@ -122,7 +124,10 @@ pub fn Shelf.best_mm(self, design: Design) -> Int? {
   }
 
   weaves = @card(design).best_weaves
-  if weaves.is_empty() { none } else { strung(design, weaves).used_mm() }
+  if weaves.is_empty() { return none }
+  order = order_of(design, weaves)
+  proof a_job_moves_to_another_spool(strung(design, weaves), order)
+  order.best_weave_mm()
 }
 
 spec fn Shelf.leaves_the_others(self, before: Shelf, design: Design) -> Bool {
@@ -165,7 +170,7 @@ pub fn Shelf.receive(edit self, design: Design, weaves: [List<Int>]) {
 pub fn Shelf.deliver(edit self, design: Design, weaves: [List<Int>]) {
   spec used_mm = strung(design, weaves).used_mm()
   claim if (old self).has(design) and fills(design, weaves) {
-    @entry(design).best_mm == min(used_mm, (old self).entry(design).best_mm else used_mm)
+    @entry(design).record_mm == min(used_mm, (old self).entry(design).record_mm else used_mm)
       and @has_the_better(old self, design, weaves)
   } else {
     identical(self, old self)
@@ -175,13 +180,13 @@ pub fn Shelf.deliver(edit self, design: Design, weaves: [List<Int>]) {
 
   if not @has(design) or not fills(design, weaves) { return }
   wire_mm = strung(design, weaves).used_mm()
-  @cards[design].entry.best_mm = min(wire_mm, @entry(design).best_mm else wire_mm)
+  @cards[design].entry.record_mm = min(wire_mm, @entry(design).record_mm else wire_mm)
   @offer(design, weaves)
 }
 
 // These weaves are now the best if there was none or they use less wire. A tie leaves the old one.
 spec fn Shelf.has_the_better(self, before: Shelf, design: Design, weaves: [List<Int>]) -> Bool {
-  is_beaten = before.best_mm(design) is some(mm) and mm <= strung(design, weaves).used_mm()
+  is_beaten = before.best_weave_mm(design) is some(mm) and mm <= strung(design, weaves).used_mm()
   @has(design)
     and @card(design).best_weaves
       == if is_beaten { before.card(design).best_weaves } else { weaves }
@@ -190,7 +195,7 @@ spec fn Shelf.has_the_better(self, before: Shelf, design: Design, weaves: [List<
 fn Shelf.offer(edit self, design: Design, weaves: [List<Int>]) {
   proved require @has(design) and fills(design, weaves)
 
-  if @best_mm(design) is some(mm) and mm <= strung(design, weaves).used_mm() { return }
+  if @best_weave_mm(design) is some(mm) and mm <= strung(design, weaves).used_mm() { return }
   @cards[design].best_weaves = weaves
 }
 
@@ -219,7 +224,7 @@ pub fn Shelf.change_spool(edit self, design: Design, spool_mm: Int) -> Design {
     == (before.has(design)
       and 200 <= spool_mm <= 3000
       and before.wire_mm(design) <= spool_mm
-      and (before.best_mm(design) else 0) <= spool_mm
+      and (before.best_weave_mm(design) else 0) <= spool_mm
       and (wanted == design or every other, _ in before.cards { other != wanted }))
   claim if fails or wanted == design { identical(self, before) }
 
@@ -242,13 +247,13 @@ pub fn Shelf.change_spool(edit self, design: Design, spool_mm: Int) -> Design {
   if changed == design { return changed }
 
   // The refusal names the longer of the two, since the spool has to hold both.
-  (wire_mm, best_mm) = (@wire_mm(design), @best_mm(design) else 0)
-  if spool_mm < wire_mm and best_mm < wire_mm { fail SpoolRefusal.shorter_than_wire(wire_mm) }
+  (wire_mm, best_weave_mm) = (@wire_mm(design), @best_weave_mm(design) else 0)
+  if spool_mm < wire_mm and best_weave_mm < wire_mm { fail SpoolRefusal.shorter_than_wire(wire_mm) }
   best = @card(design).best_weaves
   is_still_filled = best.is_empty() or fills(changed, best)
   proof a_weave_outlasts_its_spool(design, changed, best)
   proof a_weave_takes_the_same_wire(design, changed, best)
-  if not is_still_filled { fail SpoolRefusal.shorter_than_best(best_mm) }
+  if not is_still_filled { fail SpoolRefusal.shorter_than_best(best_weave_mm) }
   if @has(changed) { fail SpoolRefusal.same_as_another }
 
   proof a_weave_outlasts_its_spool(design, changed, weaves)

@@ -55,7 +55,7 @@ test "an order's wire, record and best weave follow a plain model" (steps: Steps
 
     best = offered.sorted_by(weave => weave.mm else 0).first()
     expect shelf.has(buttons()) == is_kept and shelf.entry(buttons()).weaves == wire
-    expect shelf.entry(buttons()).best_mm == filled.filter_map(weave => weave.mm).min()
+    expect shelf.entry(buttons()).record_mm == filled.filter_map(weave => weave.mm).min()
     expect shelf.card(buttons()).best_weaves.first() == best?.notches
   }
 }
@@ -108,12 +108,12 @@ test "a spool changes just when it holds the wire and the best weave, and nothin
   shelf.receive(design, [best.notches])
   shelf.save_weaves(design, [wire.notches], seen: [])
   saved = text_of(shelf)
-  (wire_mm, best_mm) = (wire.mm else 0, best.mm else 0)
+  (wire_mm, best_weave_mm) = (wire.mm else 0, best.mm else 0)
   for spool_mm in [199, 200, 283, 284, 300, 301, 354, 355, 400, 3000, 3001] {
     var trial = copy shelf
     if spool_mm is 199 | 3001 {
       expect trial.change_spool(design, spool_mm) fails SpoolRefusal.out_of_range
-    } else if spool_mm >= max(wire_mm, best_mm) {
+    } else if spool_mm >= max(wire_mm, best_weave_mm) {
       changed = trial.change_spool(design, spool_mm)
       expect changed == Draft { ..design, spool_mm } and trial.wire_mm(changed) == wire_mm
       expect text_of(trial) == saved.replace(json.encode(design), json.encode(changed))
@@ -123,7 +123,7 @@ test "a spool changes just when it holds the wire and the best weave, and nothin
       expect trial.change_spool(design, spool_mm) fails SpoolRefusal.shorter_than_wire(355)
     } else {
       expect trial.change_spool(design, spool_mm) fails SpoolRefusal.shorter_than_best(mm)
-        and mm == best_mm
+        and mm == best_weave_mm
     }
 
     expect text_of(trial) == saved

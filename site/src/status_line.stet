@@ -67,17 +67,17 @@ view Failure(level: Size) {
 
 view Success() {
   live used_mm = bench.job.used_mm()
-  live best_mm = rating.limit_mm(bench.order, rating.max_stars)
+  live best_weave_mm = bench.order.best_weave_mm()
 
   <span class="award"><Stars count={rating.stars_for(bench.order, @used_mm)}/></span>
   <div>
     <p class="sound">"Order filled with {@used_mm} mm of wire."</p>
     <small>
-      if @used_mm > @best_mm {
-        "It can be done with {@used_mm - @best_mm} mm less."
-      } else if bench.mm_to_beat is none {
+      if @used_mm > @best_weave_mm {
+        "It can be done with {@used_mm - @best_weave_mm} mm less."
+      } else if bench.previous_best_weave_mm is none {
         "That sets the best weave for this order."
-      } else if bench.mm_to_beat == @used_mm {
+      } else if bench.previous_best_weave_mm == @used_mm {
         "That matches the best weave known."
       } else {
         "That beats the best weave known!"

@@ -28,8 +28,8 @@ pub view Ticket(order: Order, children: view()) {
         </li>
       }
     </ul>
-    if bench.entry_of(order).best_mm is some(best_mm) {
-      <p class="stamp">"Filled with {best_mm} mm"</p>
+    if bench.entry_of(order).record_mm is some(record_mm) {
+      <p class="stamp">"Filled with {record_mm} mm"</p>
     }
     children()
   </article>
