@@ -50,7 +50,7 @@ view Page() {
       <div class="brief">
         <Ticket order={bench.order}>
           if bench.order.design is some(design) {
-            <OwnTools key={bench.orders_taken_up} design={design}/>
+            <OwnTools key={bench.sitting.number} design={design}/>
           }
         </Ticket>
         <Spool/>

@@ -3,6 +3,7 @@ import browser
 import ./bench
 import ./double_press
 import ./job { Job }
+import ./moves
 import ./vector { Vector }
 
 // How near a notch the pointer has to be to aim at it, or to tie the wire there.
@@ -24,7 +25,7 @@ pub live held_notch: Int? = if @drag is some(drag) and not drag.is_tied { drag.f
 
 // The job that the next stretch starts from, or none if the notch that's held would be refused.
 pub live job: Job? = if @held_notch is some(notch) {
-  some(bench.job_after_tying(notch)) catch _ { none }
+  some(moves.job_after_tying(notch)) catch _ { none }
 } else {
   bench.job
 }
@@ -50,7 +51,7 @@ pub fn tie_held_notch() {
   notch = @held_notch else return
   if double_press.is_second_half { return let_go() }
   if edit @drag is some(drag) { drag.is_tied = true }
-  bench.tie(notch)
+  moves.tie(notch)
 }
 
 pub fn move_to(position: Vector, pointer_id: Int) {
@@ -67,7 +68,7 @@ pub fn release(position: Vector, pointer_id: Int) {
 
   // The first notch may have been refused, or a key or another tab may have moved the wire's end.
   if bench.strand.loose_end() == finished.from and notch_near(position) is some(notch) {
-    bench.tie(notch)
+    moves.tie(notch)
   }
 }
 

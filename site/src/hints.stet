@@ -14,7 +14,7 @@ pub fn show_more() {
 }
 
 task follow_hoop {
-  restart on bench.orders_taken_up, bench.level, bench.order.best_weaves
+  restart on bench.sitting.number, bench.level, bench.order.best_weaves
 
   @stretches_shown = 0
 }

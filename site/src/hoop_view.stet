@@ -8,6 +8,7 @@ import ./hints { ChalkLines }
 import ./hoop { length_mm }
 import ./invitation { Invitation }
 import ./job { Job }
+import ./moves
 import ./shaker
 import ./sieve_picture { Gauges, Holes, Rim, Wires }
 import ./vector { Vector, hoop_radius_mm }
@@ -130,10 +131,10 @@ view Notch(notch: Int, angle: F64) {
     aria-label="Notch {notch + 1}"
     aria-current={@is_loose_end}
     tabindex={if notch == (bench.strand.loose_end() else 0) { 0 } else { -1 }}
-    on.click={if event.click_count == 0 { bench.tie(notch) }}
+    on.click={if event.click_count == 0 { moves.tie(notch) }}
     on.keydown={walk_rim(event, notch)}
-    on.keydown.enter={bench.tie(notch)}
-    on.keydown.space.prevent={bench.tie(notch)}
+    on.keydown.enter={moves.tie(notch)}
+    on.keydown.space.prevent={moves.tie(notch)}
     on.blur={hand.stop_aiming_at(notch)}
   >
     <circle class="reach" cy="-2" r="8.5"/>

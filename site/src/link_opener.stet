@@ -1,8 +1,8 @@
 // Opens the link that the page was loaded from, or that's pasted into its address.
 import router
 import widgets/dialog
-import ./bench
 import ./design { Flaw }
+import ./desk
 import ./link { Unreadable }
 import ./shelf { Rejection }
 import ./ticket
@@ -23,7 +23,7 @@ task open_link {
 fn refusal_after_opening(fragment: Str) -> Text? {
   {
     (design, weaves) = link.read(fragment)
-    bench.receive_order(design, weaves)
+    desk.receive_order(design, weaves)
   } catch error {
     return match error {
       Unreadable(_) => "It can't be read, and may have been cut short or changed."

@@ -5,6 +5,7 @@ import widgets/dialog
 import ./bead_picture { Swatch }
 import ./bench
 import ./design { Beads, Draft, Flaw, glasses, notch_counts }
+import ./desk
 import ./shelf { Rejection }
 import ./ticket
 import ./wording
@@ -105,7 +106,7 @@ fn write(typed: Typed) {
   }
 
   approved = design.approve(draft) catch flaw { fail refusal(flaw) }
-  bench.write_order(approved) catch rejection {
+  desk.write_order(approved) catch rejection {
     fail calls.invalid(wording.explain_rejection(rejection))
   }
 }

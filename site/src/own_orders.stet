@@ -1,7 +1,10 @@
 // The list of the player's own orders, and the button that writes another.
 import icons { Icon }
 import ./bench
+import ./delivery
+import ./desk
 import ./order_form { OrderForm }
+import ./saves
 import ./ticket { Stars }
 
 pub view OwnOrders() {
@@ -12,12 +15,12 @@ pub view OwnOrders() {
       <h3>"Your own orders"</h3>
       <button on.click={@is_writing = true}><Icon name={icons.plus}/>"New order"</button>
     </div>
-    if bench.own_orders.is_empty() {
+    if saves.own_orders.is_empty() {
       <p>"Write one, fill it, and dare a friend to use less wire."</p>
     } else {
       <ul>
-        for order in bench.own_orders {
-          stars = bench.stars_earned(order)
+        for order in saves.own_orders {
+          stars = delivery.stars_earned(order)
           <li>
             <button
               class="plain"
@@ -25,7 +28,7 @@ pub view OwnOrders() {
               aria-description={stars.with_noun("star")}
               aria-current={order.id == bench.order.id}
               on.click={
-                bench.open_order(order.id)
+                desk.open_order(order.id)
                 ticket.focus_title()
               }
             >

@@ -3,6 +3,7 @@ import icons { Icon }
 import widgets/dialog
 import ./bench
 import ./design { Design }
+import ./desk
 import ./share { Share }
 import ./spool_form { SpoolForm }
 import ./ticket
@@ -25,7 +26,7 @@ pub view OwnTools(design: Design) {
 
     @is_asking = false
     if not is_sure { return }
-    bench.delete_order(design)
+    desk.delete_order(design)
     ticket.focus_title()
   }
 

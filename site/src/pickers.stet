@@ -2,6 +2,8 @@
 import icons { Icon }
 import widgets/tabs
 import ./bench
+import ./delivery
+import ./desk
 import ./order_book { orders }
 import ./ticket { Stars }
 import ./wording
@@ -9,7 +11,7 @@ import ./wording
 pub view OrderPicker() {
   <nav aria-label="Orders">
     for number, order in orders {
-      stars = bench.stars_earned(order)
+      stars = delivery.stars_earned(order)
       <button
         class="plain"
         class.filled={stars > 0}
@@ -17,7 +19,7 @@ pub view OrderPicker() {
         aria-label="Order {number + 1}: {order.title}"
         data-tip={order.title}
         aria-current={order.id == bench.order.id}
-        on.click={bench.open_order(order.id)}
+        on.click={desk.open_order(order.id)}
       >
         <span class="bead" style.--glass={order.lots[0].glass.body}>"{number + 1}"</span>
         <span class="rating"><Stars count={stars}/></span>

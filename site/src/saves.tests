@@ -1,7 +1,7 @@
 import test_tabs { css, open_tab, role, wait }
 import ./helpers { buttons, full_shelf }
 import ./playing {
-  change_spool, choose_order, choose_own, fill, link_to, own_stars, own_titles, saves, spool, stamp,
+  choose_order, choose_own, fill, link_to, own_stars, own_titles, saves, spool, stamp,
   string_through, title_in_hand, wire_count, wire_left, write_order,
 }
 import ./seeds { Write, drawer_key, open_after, open_with, store_order }
@@ -21,9 +21,9 @@ test "a reload keeps the order that its tab opened, and a new tab has the last o
 
 test "a damaged save starts afresh with no message, and its text is kept" {
   set_time_limit(120s)
-  var shelf = Shelf()
-  for title in ["Toggles", "Buttons"] { shelf.add(buttons(title)) }
-  tab = open_with(shelf)
+  var pair = Shelf()
+  for title in ["Toggles", "Buttons"] { pair.add(buttons(title)) }
+  tab = open_with(pair)
   tab.store(:local, "logbook/curtain", "not JSON")
   tab.store(:local, drawer_key(buttons()), "nor this")
   tab.reload()
@@ -82,7 +82,7 @@ test "work is written as it always was" {
   _ = fill(tab, [1, 3, 5, 1, 4])
   write_order(tab, buttons())
   _ = fill(tab, [1, 3, 4, 8, 5])
-  change_spool(tab, 500)
+  playing.change_spool(tab, 500)
   tab.visit(link_to(buttons(), [1, 4, 8, 5]))
   expect saves(tab).sorted_by(save => save.0[..]) == saved_texts()
 }

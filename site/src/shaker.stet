@@ -2,6 +2,7 @@
 import ./batch { Batch }
 import ./bench
 import ./body { Body }
+import ./delivery
 import ./order { Glass }
 import ./shake { Shake }
 import ./sound
@@ -52,7 +53,7 @@ pub fn skip_to_end() {
 // Every shake that ends comes through here, whether it played out or was skipped.
 fn give_result() {
   bench.forget_refusal()
-  bench.deliver()
+  delivery.hand_in()
 }
 
 task play {

@@ -3,6 +3,7 @@ import calls
 import widgets/dialog
 import ./bench
 import ./design { longest_spool_mm, shortest_spool_mm }
+import ./desk
 import ./order_form { whole }
 import ./shelf { SpoolRefusal }
 import ./wording
@@ -14,7 +15,7 @@ pub view SpoolForm(on.close) {
 
   fn submit(typed: Typed) {
     spool_mm = whole(typed.spool_mm) else fail refusal(:out_of_range)
-    bench.change_spool(spool_mm) catch reason { fail refusal(reason) }
+    desk.change_spool(spool_mm) catch reason { fail refusal(reason) }
     on.close()
   }
 

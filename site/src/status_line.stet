@@ -1,6 +1,8 @@
 // The lines under the hoop, which say how the sieve stands and what to do next.
 import icons { Icon }
 import ./bench
+import ./delivery
+import ./desk
 import ./order { Order }
 import ./order_book { orders }
 import ./rating
@@ -75,9 +77,9 @@ view Success() {
     <small>
       if @used_mm > @best_weave_mm {
         "It can be done with {@used_mm - @best_weave_mm} mm less."
-      } else if bench.previous_best_weave_mm is none {
+      } else if delivery.previous_best_weave_mm is none {
         "That sets the best weave for this order."
-      } else if bench.previous_best_weave_mm == @used_mm {
+      } else if delivery.previous_best_weave_mm == @used_mm {
         "That matches the best weave known."
       } else {
         "That beats the best weave known!"
@@ -85,7 +87,7 @@ view Success() {
     </small>
   </div>
   if next_unfilled() is some(next) {
-    <button on.click={bench.open_order(next.id)}>
+    <button on.click={desk.open_order(next.id)}>
       "Next order"<Icon name={icons.arrow_right}/>
     </button>
   } else {
@@ -96,5 +98,5 @@ view Success() {
 // This goes round the ten, from the one after the order in hand. An own order leads to the first.
 fn next_unfilled() -> Order? {
   start = orders.find_where(order => order.id == bench.order.id).map(number => number + 1) else 0
-  (orders[start..] + orders[..start]).first_where(order => bench.stars_earned(order) == 0)
+  (orders[start..] + orders[..start]).first_where(order => delivery.stars_earned(order) == 0)
 }

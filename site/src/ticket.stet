@@ -3,6 +3,7 @@ import ./bead_picture { Swatch }
 import ./bench
 import ./order { Order }
 import ./rating { max_stars }
+import ./saves
 import ./wording
 
 pub view Ticket(order: Order, children: view()) {
@@ -28,7 +29,7 @@ pub view Ticket(order: Order, children: view()) {
         </li>
       }
     </ul>
-    if bench.entry_of(order).record_mm is some(record_mm) {
+    if saves.entry_of(order).record_mm is some(record_mm) {
       <p class="stamp">"Filled with {record_mm} mm"</p>
     }
     children()

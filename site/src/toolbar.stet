@@ -3,6 +3,7 @@ import icons { Icon }
 import widgets/shortcuts { Command, Keys }
 import ./bench
 import ./hints
+import ./moves
 import ./shaker
 
 pub table Tool | label: Str  | keys: Keys    | tip: Str {
@@ -20,8 +21,8 @@ pub const commands: List<Command<Tool>> =
 
 fn can_use(tool: Tool) -> Bool {
   match tool {
-    :undo => bench.history.can_undo()
-    :redo => bench.history.can_redo()
+    :undo => moves.history.can_undo()
+    :redo => moves.history.can_redo()
     :unpick | :clear => not bench.strand.notches.is_empty()
     :swap_ends => bench.strand.notches.size > 1
     :hint => bench.order.has_best_weave()
@@ -32,11 +33,11 @@ fn can_use(tool: Tool) -> Bool {
 pub fn use_tool(tool: Tool) {
   if not can_use(tool) { return }
   match tool {
-    :undo => bench.undo()
-    :redo => bench.redo()
-    :unpick => bench.unpick()
-    :swap_ends => bench.swap_ends()
-    :clear => bench.clear()
+    :undo => moves.undo()
+    :redo => moves.redo()
+    :unpick => moves.unpick()
+    :swap_ends => moves.swap_ends()
+    :clear => moves.clear()
     :hint => hints.show_more()
     :shake => if shaker.is_shaking { shaker.skip_to_end() } else { shaker.start() }
   }
