@@ -2,7 +2,6 @@
 import widgets/list_keys
 import ./beads_from_above { BeadsFromAbove }
 import ./bench
-import ./double_press
 import ./hand
 import ./hints { ChalkLines }
 import ./hoop { length_mm }
@@ -26,16 +25,10 @@ pub view HoopInHand() {
     viewBox="{-picture_mm / 2.0} {-picture_mm / 2.0} {picture_mm} {picture_mm}"
     role="group"
     aria-label="The hoop"
-    on.pointerdown={
-      double_press.hear_press(event)
-      if event.button == 0 { hand.press(position_of(event), event.id) }
-    }
-    on.mousedown={
-      double_press.hear_click_count(event.click_count)
-      hand.tie_held_notch()
-    }
+    on.pointerdown={hand.press(event, position_of(event))}
+    on.mousedown={hand.press_by_mouse(event.click_count)}
     on.pointermove={hand.move_to(position_of(event), event.id)}
-    on.pointerup={hand.release(position_of(event), event.id)}
+    on.pointerup={hand.lift(position_of(event), event.id)}
     on.pointerleave={hand.leave()}
     on.pointercancel={hand.let_go()}
   >
