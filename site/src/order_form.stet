@@ -1,11 +1,11 @@
 // The dialog in which a player writes an order of their own.
 import calls
-import unicode
 import widgets/dialog
 import ./bead_picture { Swatch }
 import ./bench
 import ./design { Beads, Draft, Flaw, glasses, notch_counts }
 import ./desk
+import ./fields { whole_number }
 import ./shelf { Rejection }
 import ./ticket
 import ./wording
@@ -98,11 +98,11 @@ fn write(typed: Typed) {
   draft = Draft {
     title: typed.title,
     beads: List.filled_by(typed.beads.size, lot => Beads {
-      mm: whole(typed.beads[lot].mm) else fail refusal(:width(lot)),
-      count: whole(typed.beads[lot].count) else fail refusal(:count(lot)),
+      mm: whole_number(typed.beads[lot].mm) else fail refusal(:width(lot)),
+      count: whole_number(typed.beads[lot].count) else fail refusal(:count(lot)),
     }),
     hoops: typed.hoops,
-    spool_mm: whole(typed.spool_mm) else fail refusal(:spool),
+    spool_mm: whole_number(typed.spool_mm) else fail refusal(:spool),
   }
 
   approved = design.approve(draft) catch flaw { fail refusal(flaw) }
@@ -110,8 +110,6 @@ fn write(typed: Typed) {
     fail calls.invalid(wording.explain_rejection(rejection))
   }
 }
-
-pub fn whole(typed: Str) -> Int? { unicode.trim(typed).to_int() }
 
 fn refusal(flaw: Flaw) -> calls.CallError {
   field: Text? = match flaw {

@@ -5,7 +5,8 @@ import ./delivery
 import ./desk
 import ./order_form { OrderForm }
 import ./saves
-import ./ticket { Stars }
+import ./stars { Stars }
+import ./ticket
 
 pub view OwnOrders() {
   var is_writing = false

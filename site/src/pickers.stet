@@ -5,7 +5,7 @@ import ./bench
 import ./delivery
 import ./desk
 import ./order_book { orders }
-import ./ticket { Stars }
+import ./stars { Stars }
 import ./wording
 
 pub view OrderPicker() {

@@ -103,7 +103,7 @@ fn stretch_to_one_of(tab: BrowserTab, notches: [Int], choice: u8) {
   before = (wire_left(tab), wire_count(tab), tally_rows(tab), bead_places(tab), is_shaking(tab))
   string_through(tab, [notch + 1])
   if refusal is some(reason) {
-    expect status(tab) == wording.explain(reason)
+    expect status(tab) == wording.explain_refused_stretch(reason)
     expect (wire_left(tab), wire_count(tab), tally_rows(tab), bead_places(tab), is_shaking(tab))
       == before
   }
@@ -114,7 +114,7 @@ fn expect_progress(tab: BrowserTab, job: Job, level: Int) {
   expect status(tab) == match job.strands[level].notches.size {
     0 => "Choose a notch on the rim to anchor the wire."
     1 => "Now choose another notch to stretch the wire to."
-    else => wording.describe(findings_of(job)[level], lots[level], lots[level + 1])
+    else => wording.describe_finding(findings_of(job)[level], lots[level], lots[level + 1])
   }
 }
 

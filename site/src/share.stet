@@ -22,6 +22,7 @@ pub view Share(design: Design, on.close) {
     }
   }
 
+  // This is drawn inside the ticket, which is light, so it has to ask for the page's dark again.
   <dialog.Dialog class="share dark" aria-label="Share this order" on.close={on.close()}>
     <h2>"Dare a friend"</h2>
     <p>

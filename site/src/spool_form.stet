@@ -4,7 +4,7 @@ import widgets/dialog
 import ./bench
 import ./design { longest_spool_mm, shortest_spool_mm }
 import ./desk
-import ./order_form { whole }
+import ./fields { whole_number }
 import ./shelf { SpoolRefusal }
 import ./wording
 
@@ -14,11 +14,12 @@ pub view SpoolForm(on.close) {
   var start_mm = bench.order.spool_mm
 
   fn submit(typed: Typed) {
-    spool_mm = whole(typed.spool_mm) else fail refusal(:out_of_range)
+    spool_mm = whole_number(typed.spool_mm) else fail refusal(:out_of_range)
     desk.change_spool(spool_mm) catch reason { fail refusal(reason) }
     on.close()
   }
 
+  // This is drawn inside the ticket, which is light, so it has to ask for the page's dark again.
   <dialog.Dialog class="spool-form dark" aria-label="Change spool" on.close={on.close()}>
     <h2>"Change spool"</h2>
     <p>

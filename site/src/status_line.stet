@@ -7,7 +7,7 @@ import ./order { Order }
 import ./order_book { orders }
 import ./rating
 import ./shaker
-import ./ticket { Stars }
+import ./stars { Stars }
 import ./wording
 
 live first_unsound = bench.findings.find_where(finding => finding != :sound)
@@ -17,7 +17,7 @@ pub view StatusLine() {
     if bench.refusal is some(refusal) {
       <p class="problem">
         match refusal {
-          :stretch(reason) => "{wording.explain(reason)}"
+          :stretch(reason) => "{wording.explain_refused_stretch(reason)}"
           :step(missing_mm) => "{wording.explain_refused_step(missing_mm)}"
         }
       </p>
@@ -39,7 +39,7 @@ view Progress() {
       0 => <p>"Choose a notch on the rim to anchor the wire."</p>
       1 => <p>"Now choose another notch to stretch the wire to."</p>
       else => <p class={if @finding == :sound { "sound" } else { "problem" }}>
-        {wording.describe(@finding, bench.kept, bench.dropped)}
+        {wording.describe_finding(@finding, bench.kept, bench.dropped)}
       </p>
     }
     if not bench.sieve.wires.is_empty() {
@@ -62,7 +62,9 @@ view Failure(level: Size) {
   shake = shaker.shake else return
 
   <div>
-    <p class="problem">{wording.describe_failure(shake.batch, level, bench.findings[level])}</p>
+    <p class="problem">
+      {wording.describe_failed_shake(shake.batch, level, bench.findings[level])}
+    </p>
     <small>"The order isn't filled. A sieve is judged on all its holes."</small>
   </div>
 }

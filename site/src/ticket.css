@@ -68,9 +68,6 @@ li { margin: 0 }
 .targets { gap: 0.1rem; font-size: 0.9rem; color: var(--muted-foreground) }
 .missed { text-decoration: line-through; opacity: 0.7 }
 
-.stars { color: #ffffff30; white-space: nowrap }
-.stars .earned { color: var(--gold) }
-
 /* On a phone the order is kept short, so that the hoop is in view under it. */
 @media (max-width: 44rem) {
   .ticket { padding: 0.6rem 0.75rem; rotate: none }

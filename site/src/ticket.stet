@@ -4,6 +4,7 @@ import ./bench
 import ./order { Order }
 import ./rating { max_stars }
 import ./saves
+import ./stars { Stars }
 import ./wording
 
 pub view Ticket(order: Order, children: view()) {
@@ -59,10 +60,4 @@ pub view Spool() {
       </ul>
     }
   </section>
-}
-
-pub view Stars(count: Int) {
-  <span class="stars" role="img" aria-label={count.with_noun("star")}>
-    for star in 1..=max_stars { <span class.earned={star <= count}>"★"</span> }
-  </span>
 }

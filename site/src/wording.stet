@@ -1,4 +1,4 @@
-// What the page says about a sieve, and about an order that it refuses.
+// What the page says about a sieve, and about each thing that it refuses.
 import ./batch { Batch }
 import ./design {
   Flaw, longest_spool_mm, longest_title, most_beads, most_bulk, narrowest_mm, notch_counts,
@@ -17,7 +17,7 @@ pub fn mm(width: Width) -> Text {
 
 pub fn lot_name(lot: Lot) -> Text { "{mm(lot.width)} mm {lot.glass.name}" }
 
-pub fn describe(finding: Finding, kept: Lot, dropped: Lot) -> Text {
+pub fn describe_finding(finding: Finding, kept: Lot, dropped: Lot) -> Text {
   match finding {
     :leaks(count) => "{count.with_noun("hole")} would leak the {lot_name(kept)}."
     :too_tight => "Too tight: no hole lets the {lot_name(dropped)} through."
@@ -26,7 +26,7 @@ pub fn describe(finding: Finding, kept: Lot, dropped: Lot) -> Text {
 }
 
 // What a finished shake showed about a sieve that isn't sound.
-pub fn describe_failure(batch: Batch, level: Size, finding: Finding) -> Text {
+pub fn describe_failed_shake(batch: Batch, level: Size, finding: Finding) -> Text {
   place = place_name(level, batch.sieves.size)
   kept = batch.lots[level].glass.name
   escaped = batch.escaped(level)
@@ -42,7 +42,7 @@ pub fn measurements(sieve: Sieve) -> Text {
   "{sieve.holes.size.with_noun("hole")}, the widest {mm(widest)} mm"
 }
 
-pub fn explain(refusal: Refusal) -> Text {
+pub fn explain_refused_stretch(refusal: Refusal) -> Text {
   match refusal {
     :no_such_notch => "This hoop has no such notch."
     :already_strung => "There's already a wire between those two notches."
@@ -75,8 +75,9 @@ pub fn explain_flaw(flaw: Flaw) -> Text {
 
 // A choice of numbers, such as "18" or "6, 8 or 9".
 fn one_of(numbers: [Int]) -> Text {
-  (first, last) = numbers.map(number => "{number}").join(" ").cut_last(' ')
-  if last is some(final) { "{first.replace(" ", ", ")} or {final}" } else { first }
+  words = numbers.map(number => "{number}")
+  last = words.size - 1
+  if last < 1 { words.join("") } else { "{words[..last].join(", ")} or {words[last]}" }
 }
 
 pub fn explain_rejection(rejection: Rejection) -> Text {
