@@ -66,6 +66,11 @@ pub fn Job.restore(take order: Order, weaves: [List<Int>]) -> Job {
   job
 }
 
+// The wire that these weaves take, as far as this order's spool can string them.
+pub fn wire_taken_mm(order: Order, weaves: [List<Int>]) -> Int {
+  Job.restore(order, weaves).used_mm()
+}
+
 // The page saves the weaves after every move, and carries on with what it restores from them.
 pub proof fn a_saved_job_comes_back_whole(job: Job) {
   claim Job.restore(job.order, job.weaves()) == job

@@ -3,7 +3,7 @@ import extra/undo { History }
 import ./bench
 import ./design { longest_spool_mm }
 import ./hoop { length_mm }
-import ./job { Job }
+import ./job { Job, wire_taken_mm }
 import ./order { Order }
 import ./saves
 import ./sound
@@ -74,7 +74,7 @@ fn bring_back(weaves: [List<Int>]) -> Bool {
 // Stringing stops where the spool runs out, so a step is measured on the longest spool that any
 // order can have. That holds whatever was ever strung.
 fn whole_length_mm(weaves: [List<Int>]) -> Int {
-  Job.restore(Order { ..bench.order, spool_mm: longest_spool_mm }, weaves).used_mm()
+  wire_taken_mm(Order { ..bench.order, spool_mm: longest_spool_mm }, weaves)
 }
 
 // This also picks up the sieve that changes, so that Undo never works out of sight.

@@ -2,7 +2,7 @@
 import ./design { Design }
 import ./geometry { Width }
 import ./hoop { Hoop }
-import ./job { Job }
+import ./job { wire_taken_mm }
 import ./survey { narrowest_hole }
 
 // `paint` names the gradient that bead_picture makes from the three colors.
@@ -44,4 +44,4 @@ pub data Order {
 pub fn Order.has_best_weave(self) -> Bool { not @best_weaves.is_empty() }
 
 // The wire that the best weave takes, which is 0 until there is one.
-pub fn Order.best_weave_mm(self) -> Int { Job.restore(self, @best_weaves).used_mm() }
+pub fn Order.best_weave_mm(self) -> Int { wire_taken_mm(self, @best_weaves) }

@@ -2,7 +2,7 @@
 // from the logbook, so nothing here can touch the ten.
 import json { Json }
 import ./design { Design, Draft, order_of, with_spool }
-import ./job { Job, a_job_moves_to_another_spool }
+import ./job { Job, a_job_moves_to_another_spool, wire_taken_mm }
 import ./logbook { Entry }
 import ./order { Order }
 import ./stack { sorts_its_batch }
@@ -124,10 +124,7 @@ pub fn Shelf.best_weave_mm(self, design: Design) -> Int? {
   }
 
   weaves = @card(design).best_weaves
-  if weaves.is_empty() { return none }
-  order = order_of(design, weaves)
-  proof a_job_moves_to_another_spool(strung(design, weaves), order)
-  order.best_weave_mm()
+  if weaves.is_empty() { none } else { wire_taken_mm(order_of(design), weaves) }
 }
 
 spec fn Shelf.leaves_the_others(self, before: Shelf, design: Design) -> Bool {
@@ -254,6 +251,10 @@ pub fn Shelf.change_spool(edit self, design: Design, spool_mm: Int) -> Design {
   proof a_weave_outlasts_its_spool(design, changed, best)
   proof a_weave_takes_the_same_wire(design, changed, best)
   if not is_still_filled { fail SpoolRefusal.shorter_than_best(best_weave_mm) }
+  prove best.is_empty() or strung(design, best).strands == strung(changed, best).strands
+  prove best.is_empty() or best_weave_mm == strung(design, best).used_mm()
+  prove best.is_empty() or strung(design, best).used_mm() == strung(changed, best).used_mm()
+  prove best.is_empty() or strung(changed, best).used_mm() <= spool_mm
   if @has(changed) { fail SpoolRefusal.same_as_another }
 
   proof a_weave_outlasts_its_spool(design, changed, weaves)
