@@ -6,7 +6,6 @@ import ./bench
 import ./design { Beads, Draft, Flaw, glasses, notch_counts }
 import ./desk
 import ./fields { whole_number }
-import ./shelf { Rejection }
 import ./ticket
 import ./wording
 

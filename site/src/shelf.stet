@@ -251,10 +251,8 @@ pub fn Shelf.change_spool(edit self, design: Design, spool_mm: Int) -> Design {
   proof a_weave_outlasts_its_spool(design, changed, best)
   proof a_weave_takes_the_same_wire(design, changed, best)
   if not is_still_filled { fail SpoolRefusal.shorter_than_best(best_weave_mm) }
-  prove best.is_empty() or strung(design, best).strands == strung(changed, best).strands
   prove best.is_empty() or best_weave_mm == strung(design, best).used_mm()
-  prove best.is_empty() or strung(design, best).used_mm() == strung(changed, best).used_mm()
-  prove best.is_empty() or strung(changed, best).used_mm() <= spool_mm
+  prove best_weave_mm <= changed.spool_mm
   if @has(changed) { fail SpoolRefusal.same_as_another }
 
   proof a_weave_outlasts_its_spool(design, changed, weaves)
@@ -281,7 +279,9 @@ proof fn a_weave_takes_the_same_wire(design: Design, changed: Design, weaves: [L
 
   spec job = strung(design, weaves)
   spec moved = strung(changed, weaves)
-  claim if job.weaves() == moved.weaves() { job.strands == moved.strands }
+  claim if job.weaves() == moved.weaves() {
+    job.strands == moved.strands and job.used_mm() <= changed.spool_mm
+  }
 }
 
 // The same cards in the same order, with one of them under a new design.

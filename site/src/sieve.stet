@@ -1,5 +1,5 @@
 // A strung hoop with all its holes measured, and the judgment of a stack of them.
-import ./geometry { Circle, Point, Wire, fits, sides }
+import ./geometry { Circle, Wire, fits, sides }
 import ./order { BeadWidth, Lot }
 import ./survey { Holes, accounts_for, are_genuine, narrowest_hole }
 
