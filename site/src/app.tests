@@ -1,8 +1,24 @@
-import test_tabs { css, open_tab, role }
+import test_tabs { becomes_true, css, open_tab, role }
 import ./helpers { draft_of }
-import ./playing { choose_order, draw_up, string_through, title_in_hand, wire_count }
+import ./playing {
+  choose_order, draw_up, status, string_through, title_in_hand, wire_count, wire_left,
+}
 
 with test_tabs
+
+test "the example in README.md works as shown" {
+  set_time_limit(120s)
+  tab = open_tab("/")
+  tab.set_frame_rate(10)
+  expect title_in_hand(tab) == "The baker's curtain" and wire_left(tab) == "480 mm"
+  for notch in [1, 3, 5, 1] { tab.click("Notch {notch}") }
+  expect status(tab) == "1 hole would leak the 34 mm amber."
+  tab.click("Notch 4")
+  expect status(tab) == "Every hole holds the 34 mm amber, and the cobalt can fall."
+  tab.click("Shake")
+  expect becomes_true(30s, () => status(tab) == "Order filled with 361 mm of wire.")
+  expect tab.count(css(".award .earned")) == 3 and tab.is_visible("Next order")
+}
 
 test "the help opens and closes, and its keys don't reach the hoop behind it" {
   tab = open_tab("/")
